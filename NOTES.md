@@ -1,0 +1,14 @@
+# Notes
+
+## Open questions about the spec
+- **What is the cost of copying measured in?** It's taken to be a whole number of pairs, charged to a worker for each record that's sent to it.
+- **Who sets the heaviness threshold?** The spec doesn't list it among the inputs. The package works one out, and the caller may give another.
+- **Is it the key or its records that are reported as unmatched?** Both are offered, and both hold even if the counts were wrong.
+
+## Rules that must always hold
+1. Every left record meets every right record with the same key at exactly one worker, even if the key is missing from the counts or they're wrong.
+2. A key below the heaviness threshold is never copied.
+3. A key that's on only one side is reported as unmatched once, and so is each of its records. A key that's on both sides never is.
+4. No worker is swamped: a heavy key is shared out, and the busiest worker is never busier than plain hashing would make it.
+5. If the counts are right, the predicted loads and copies are what really happens.
+6. Every machine routes alike: the same counts and settings give the same plan, and a plan that's sent elsewhere arrives unchanged or is refused.

@@ -3,6 +3,10 @@
 pub module
 
 import ./counts
+import ./grid
+import ./routing
+
+pub type WorkerCount = routing.WorkerCount
 
 pub type Count = counts.Count
 
@@ -10,3 +14,5 @@ pub type Side = counts.Side
 pub type Tally = counts.Tally
 pub type Counts = counts.Counts
 pub type CountError = counts.CountError
+pub type Grid = grid.Grid
+pub type Routing = routing.Routing

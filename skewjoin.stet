@@ -3,6 +3,7 @@
 pub module
 
 import ./counts
+import ./forecast
 import ./grid
 import ./routing
 
@@ -16,3 +17,5 @@ pub type Counts = counts.Counts
 pub type CountError = counts.CountError
 pub type Grid = grid.Grid
 pub type Routing = routing.Routing
+pub type Forecast = forecast.Forecast
+pub type Assignment = forecast.Assignment

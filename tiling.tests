@@ -1,0 +1,41 @@
+test "a key within the limit isn't cut" {
+  expect choose_shape(Tally { left: 10, right: 10 }, 140, 8, 1) == Shape { rows: 1, columns: 1 }
+}
+
+test "even sides are cut into a square, and a small side is copied whole" {
+  expect choose_shape(Tally { left: 900, right: 900 }, 0, 9, 5) == Shape { rows: 3, columns: 3 }
+  expect choose_shape(Tally { left: 9000, right: 9 }, 0, 9, 5) == Shape { rows: 9, columns: 1 }
+  expect choose_shape(Tally { right: 9000 }, 0, 9, 5) == Shape { rows: 1, columns: 9 }
+}
+
+test "dear copying makes a squarer shape worth an idle worker" {
+  records = Tally { left: 1000, right: 1000 }
+  expect choose_shape(records, 0, 17, 0) == Shape { rows: 1, columns: 17 }
+  expect choose_shape(records, 0, 17, 100) == Shape { rows: 4, columns: 4 }
+}
+
+type Few = Int where 0 <= it <= 40
+
+test "no other shape meets the limit with fewer copies" (
+  left: Few,
+  right: Few,
+  limit: u8,
+  spare_workers: Few,
+  copy_cost: Few,
+) {
+  workers = spare_workers + 1
+
+  // Ranks a shape by how far it's over the limit, and then by its copies.
+  var ranks = Map<(Int, Int), (Int, Int)>()
+  for rows in 1..=workers {
+    for columns in 1..=workers / rows {
+      (height, width) = (left.ceil_div(rows), right.ceil_div(columns))
+      excess = max(height * width + (height + width) * (1 + copy_cost) - Int(limit) * 8, 0)
+      ranks[(rows, columns)] = (excess, left * (columns - 1) + right * (rows - 1))
+    }
+  }
+
+  shape = choose_shape(Tally { left, right }, Int(limit) * 8, workers, copy_cost)
+  expect ranks.get((shape.rows, shape.columns)) == ranks.values().min()
+  expect shape.rows <= max(left, 1) and shape.columns <= max(right, 1)
+}

@@ -1,0 +1,58 @@
+// Gives each tile to a worker.
+
+import ./counts { Tally }
+import ./tiling { largest_tile_load }
+import ./work { CopyCost, Shape, load }
+
+// A heavy key's records, and how they're to be cut.
+pub data Cut { records: Tally, shape: Shape }
+
+pub data Placement {
+  // For each cut, the worker of each of its tiles, by row and then by column.
+  tiles: List<List<List<Int>>>,
+  peak_load: Int,
+}
+
+data Worker { load: Int, number: Int }
+
+fn is_less_busy(a: Worker, b: Worker) -> Bool { (a.load, a.number) < (b.load, b.number) }
+
+// Adds the cuts' tiles to the loads that the workers already have. The largest tiles are placed
+// first, each on the least busy worker that has no tile of the same key. So two workers end up no
+// further apart than the largest tile, unless they began that way.
+pub fn place(cuts: [Cut], start_loads: [Int], copy_cost: CopyCost) -> Placement {
+  require cuts.all(cut => cut.shape.columns <= start_loads.size / cut.shape.rows)
+
+  workers = List.filled_by(start_loads.size, number => Worker { load: start_loads[number], number })
+  var waiting = Heap.of(workers, is_less_busy)
+
+  var order = List.filled_by(cuts.size, at => at)
+  order.sort_by_int(at => -largest_tile_load(cuts[at].shape, cuts[at].records, copy_cost))
+
+  var tiles = List.filled(cuts.size, List<List<Int>>())
+  for at in order { tiles[at] = place_cut(cuts[at], edit waiting, copy_cost) }
+
+  Placement { tiles, peak_load: waiting.unordered().map(worker => worker.load).max() else 0 }
+}
+
+fn place_cut(cut: Cut, edit waiting: Heap<Worker>, copy_cost: CopyCost) -> List<List<Int>> {
+  Shape { rows, columns } = cut.shape
+  var largest_first = List.filled_by(rows * columns, at => {
+    (row, column) = (at / columns, at % columns)
+    (load(cut.shape.tile(cut.records, row, column), copy_cost), row, column)
+  })
+
+  largest_first.sort_by_int(((tile_load, _, _)) => -tile_load)
+
+  // A worker stays out of the heap until the whole key is placed, so it can't get a second tile.
+  var tiles = List.filled(rows, List.filled(columns, 0)), chosen = List<Worker>()
+  for (tile_load, row, column) in largest_first {
+    worker = waiting.pop(is_less_busy) else panic("a cut has no more tiles than there are workers")
+    tiles[row][column] = worker.number
+    chosen.push(Worker { ..worker, load: worker.load + tile_load })
+  }
+
+  for worker in chosen { waiting.push(worker, is_less_busy) }
+
+  tiles
+}

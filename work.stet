@@ -6,7 +6,7 @@ pub type CopyCost = Int where it >= 0
 
 // Each pair costs 1, and each record costs 1 to read and `copy_cost` to send. Reading is charged so
 // that a flood of records with no partners is still shared out when copying is free.
-spec fn exact_load(records: Tally, copy_cost: Int) -> Int {
+pub spec fn exact_load(records: Tally, copy_cost: Int) -> Int {
   records.left * records.right + (records.left + records.right) * (1 + copy_cost)
 }
 

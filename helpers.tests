@@ -1,0 +1,26 @@
+import ./counts { Counts }
+
+// With few keys, generated rows often share one.
+pub type KeyNumber = Int where 0 <= it <= 11
+pub type Workers = Int where 1 <= it <= 20
+
+// Each row has a key, and its counts on the left and the right.
+pub fn counts_of(rows: [(Str, Int, Int)]) -> Counts {
+  var counts = Counts.new()
+  for (key, left, right) in rows {
+    counts.add(:left, key, left)
+    counts.add(:right, key, right)
+  }
+
+  counts
+}
+
+pub fn numbered_counts(rows: [(KeyNumber, u8, u8)]) -> Counts {
+  var counts = Counts.new()
+  for (number, left, right) in rows {
+    counts.add(:left, "key {number}", left)
+    counts.add(:right, "key {number}", right)
+  }
+
+  counts
+}

@@ -1,0 +1,109 @@
+// Makes a plan from the counts: finds the heavy keys, has them cut and placed, and predicts the
+// rest.
+
+import ./counts { Counts, Tally }
+import ./forecast { Forecast, predict }
+import ./grid { Grid }
+import ./placement { Cut, place }
+import ./routing { Routing, WorkerCount, hashed_worker }
+import ./tiling { choose_shape }
+import ./work { CopyCost, checked_load, exact_load, load }
+
+// By default, a key is heavy if this many like it would fill a worker. Hashing evens out keys that
+// are smaller than that, and there can be at most this many heavy keys for each worker.
+const heavy_keys_per_worker = 64
+
+pub data Plan {
+  routing: Routing,
+  forecast: Forecast,
+
+  // A key whose load is below this is hashed to one worker.
+  heavy_threshold: Int,
+
+  // What the busiest worker's load would be if every key were hashed.
+  peak_load_if_hashed: Int,
+}
+
+pub type PlanError = no_workers | negative_copy_cost | negative_threshold | too_much_work
+
+pub PlanError is Shown {
+  fn text(self) -> Text {
+    match self {
+      :no_workers => "a join needs at least one worker"
+      :negative_copy_cost => "the cost of copying a record can't be negative"
+      :negative_threshold => "the heaviness threshold can't be negative"
+      :too_much_work => "the join's total load doesn't fit in an Int"
+    }
+  }
+}
+
+pub fn plan(counts: Counts, workers: Int, copy_cost: Int, heavy_threshold: Int?, seed: u64) -> Plan
+    fails PlanError {
+  if workers < 1 { fail :no_workers }
+  if copy_cost < 0 { fail :negative_copy_cost }
+  if heavy_threshold is some(given) and given < 0 { fail :negative_threshold }
+
+  // A worker has at most one tile of each key, so no worker's load can be more than this.
+  total = total_load(counts, copy_cost) else fail :too_much_work
+  threshold = heavy_threshold else max(total.ceil_div(workers).ceil_div(heavy_keys_per_worker), 1)
+
+  hashed = Routing.of(workers, seed, Map()) else panic("a routing with no grids is valid")
+  if_hashed = predict(hashed, counts, copy_cost)
+  tiled = tile_heavy_keys(counts, threshold, workers, copy_cost, seed)
+  if_tiled = predict(tiled, counts, copy_cost)
+
+  // Placing is greedy, so on a small join the hash can be luckier.
+  peak_load_if_hashed = if_hashed.peak_load()
+  if if_tiled.peak_load() < peak_load_if_hashed {
+    Plan { routing: tiled, forecast: if_tiled, heavy_threshold: threshold, peak_load_if_hashed }
+  } else {
+    Plan { routing: hashed, forecast: if_hashed, heavy_threshold: threshold, peak_load_if_hashed }
+  }
+}
+
+fn total_load(counts: Counts, copy_cost: CopyCost) -> Int? {
+  var total = 0
+  for _, records in counts.tallies {
+    total = try total.checked_add(try checked_load(records, copy_cost))
+  }
+
+  total
+}
+
+fn tile_heavy_keys(
+  counts: Counts,
+  threshold: Int,
+  workers: WorkerCount,
+  copy_cost: CopyCost,
+  seed: u64,
+) -> Routing {
+  var heavy_keys = List<List<u8>>(), hashed_loads = List.filled(workers, 0)
+  for key, records in counts.tallies {
+    key_load = load(records, copy_cost)
+    if key_load >= threshold {
+      heavy_keys.push(key)
+    } else {
+      hashed_loads[hashed_worker(key, workers, seed)] += key_load
+    }
+  }
+
+  // The plan mustn't depend on the order in which the keys were counted.
+  heavy_keys.sort()
+
+  heavy = heavy_keys.map(key => counts.of(key))
+  fair_share =
+    (hashed_loads.sum() + heavy.sum(records => load(records, copy_cost))).ceil_div(workers)
+  cuts = heavy.map(records => Cut {
+    records,
+    shape: choose_shape(records, fair_share, workers, copy_cost),
+  })
+
+  placement = place(cuts, hashed_loads, copy_cost)
+
+  var grids = Map<List<u8>, Grid>()
+  for at, key in heavy_keys {
+    grids[key] = Grid.of(placement.tiles[at]) else panic("a key's tiles are on different workers")
+  }
+
+  Routing.of(workers, seed, grids) else panic("tiles are only placed on workers that exist")
+}

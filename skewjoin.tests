@@ -1,0 +1,64 @@
+import ./helpers { KeyNumber, Workers, counts_of, numbered_counts }
+
+test "a heavy key is tiled, and a light one is hashed" {
+  made = plan(counts_of([("hot", 1000, 1000), ("cold", 2, 3)]), workers: 4, copy_cost: 2)
+  expect made.routing.grids.size == 1
+  expect made.routing.grids.get("hot")?.rows() == 2
+  expect made.forecast.copies == Tally { left: 1000, right: 1000 }
+  expect made.forecast.peak_load() == 500 * 500 + 1000 * 3 + (2 * 3 + 5 * 3)
+  expect made.peak_load_if_hashed >= 1000 * 1000
+}
+
+test "a key is heavy from the threshold up" {
+  key_counts = counts_of([("hot", 10, 10)])
+  expect plan(key_counts, 4, 0, heavy_threshold: 120).routing.grids.has("hot")
+  expect plan(key_counts, 4, 0, heavy_threshold: 121).routing.grids.is_empty()
+}
+
+test "a heavy key with no partners is shared out without copies" {
+  made = plan(counts_of([("null", 0, 1000)]), 4, 0)
+  expect made.forecast.workers.all(worker => worker.received == Tally { right: 250 })
+  expect made.forecast.copies == Tally {}
+}
+
+test "no counts, or one worker, leave every key hashed" {
+  expect plan(Counts.new(), 3, 1).forecast.workers == List.filled(3, Assignment {})
+  expect plan(counts_of([("hot", 1000, 1000)]), 1, 1).routing.grids.is_empty()
+}
+
+test "settings that make no sense are refused" {
+  expect plan(Counts.new(), each(0, -1), 1) fails :no_workers
+  expect plan(Counts.new(), 1, -1) fails :negative_copy_cost
+  expect plan(Counts.new(), 1, 1, heavy_threshold: -1) fails :negative_threshold
+  expect plan(counts_of([("a", 1 << 32, 1 << 31)]), 1, 0) fails :too_much_work
+  expect plan(counts_of([("a", 1 << 62, 0), ("b", 0, 1 << 62)]), 1, 0) fails :too_much_work
+}
+
+test "any join whose load fits in an Int is planned" (
+  rows: List<(Count, Count)>,
+  workers: Workers,
+  copy_cost: Count,
+  threshold: Count?,
+) {
+  var key_counts = Counts.new(), total: i128 = 0
+  for at, (left, right) in rows {
+    // A row that would make the join too large is left out.
+    more = i128(left) * right + min(i128(left) + right, 1 << 63) * (i128(copy_cost) + 1)
+    if more > Int.max_value() - total { continue }
+
+    total += more
+    key_counts.add(:left, "{at}", left)
+    key_counts.add(:right, "{at}", right)
+  }
+
+  made = plan(key_counts, workers, copy_cost, threshold)
+  expect made.forecast.peak_load() <= made.peak_load_if_hashed <= total
+}
+
+test "the order of counting doesn't change the plan" (
+  rows: List<(KeyNumber, u8, u8)>,
+  workers: Workers,
+) {
+  forward = plan(numbered_counts(rows), workers, 1)
+  expect forward == plan(numbered_counts(rows.reversed()), workers, 1)
+}

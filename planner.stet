@@ -1,12 +1,11 @@
 // Makes a plan from the counts: finds the heavy keys, has them cut and placed, and predicts the
 // rest.
 
-import ./counts { Counts, Tally }
+import ./balance { balance }
+import ./counts { Counts }
 import ./forecast { Forecast, predict }
 import ./grid { Grid }
-import ./placement { Cut, place }
 import ./routing { Routing, WorkerCount, hashed_worker }
-import ./tiling { choose_shape }
 import ./work { CopyCost, checked_load, exact_load, load }
 
 // By default, a key is heavy if this many like it would fill a worker. Hashing evens out keys that
@@ -90,15 +89,7 @@ fn tile_heavy_keys(
   // The plan mustn't depend on the order in which the keys were counted.
   heavy_keys.sort()
 
-  heavy = heavy_keys.map(key => counts.of(key))
-  fair_share =
-    (hashed_loads.sum() + heavy.sum(records => load(records, copy_cost))).ceil_div(workers)
-  cuts = heavy.map(records => Cut {
-    records,
-    shape: choose_shape(records, fair_share, workers, copy_cost),
-  })
-
-  placement = place(cuts, hashed_loads, copy_cost)
+  placement = balance(heavy_keys.map(key => counts.of(key)), hashed_loads, copy_cost)
 
   var grids = Map<List<u8>, Grid>()
   for at, key in heavy_keys {

@@ -62,3 +62,16 @@ test "the order of counting doesn't change the plan" (
   forward = plan(numbered_counts(rows), workers, 1)
   expect forward == plan(numbered_counts(rows.reversed()), workers, 1)
 }
+
+test "Zipf-distributed keys leave the busiest worker within 5% of an even share" {
+  var key_counts = Counts.new(), total = 0
+  for rank in 1..=5000 {
+    (left, right) = (1_000_000 / rank, 100_000 / rank)
+    key_counts.add(:left, "{rank}", left)
+    key_counts.add(:right, "{rank}", right)
+    total += left * right + (left + right) * 11
+  }
+
+  workers = each(2, 7, 64, 251)
+  expect plan(key_counts, workers, 10).forecast.peak_load() <= total / workers * 105 / 100
+}

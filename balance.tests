@@ -1,0 +1,68 @@
+import random
+
+fn tile_counts(placement: Placement) -> List<Int> {
+  placement.tiles.map(grid => grid.sum(row => row.size))
+}
+
+test "keys that already pack evenly aren't cut" {
+  placement = balance(List.filled(4, Tally { left: 100, right: 100 }), [0, 0, 0, 0], 1)
+  expect tile_counts(placement) == [1, 1, 1, 1]
+}
+
+test "three keys are cut to fill two workers, unless copying costs more than it saves" {
+  heavy = List.filled(3, Tally { left: 100, right: 100 })
+  expect balance(heavy, [0, 0], 0).peak_load == 3 * (50 * 100 + 150)
+  expect tile_counts(balance(heavy, [0, 0], 1000)) == [1, 1, 1]
+}
+
+test "tiles avoid a worker that's busy with hashed keys" {
+  placement = balance([Tally { left: 900 }], [0, 300, 0, 0], 0)
+  expect placement.peak_load == 300
+}
+
+// The slow model. It returns the lowest peak of any way to cut and place the keys.
+fn best_peak(heavy: [Tally], loads: [Int], copy_cost: Int) -> Int {
+  records = heavy.first() else return loads.max() else 0
+  var best = Int.max_value()
+  for rows in 1..=loads.size {
+    for columns in 1..=loads.size / rows {
+      for workers in arrangements(loads.size, rows * columns) {
+        var after = copy loads
+        for tile, worker in workers {
+          height = (records.left + tile / columns) / rows
+          width = (records.right + tile % columns) / columns
+          after[worker] += height * width + (height + width) * (1 + copy_cost)
+        }
+
+        best = min(best, best_peak(heavy[1..], after, copy_cost))
+      }
+    }
+  }
+
+  best
+}
+
+// Returns every list of `size` different workers.
+fn arrangements(workers: Int, size: Int) -> List<List<Int>> {
+  if size == 0 { return [[]] }
+
+  var all = List<List<Int>>()
+  for start in arrangements(workers, size - 1) {
+    for worker in 0..workers {
+      if not start.has(worker) { all.push(start + [worker]) }
+    }
+  }
+
+  all
+}
+
+test "on small joins, the peak is within a quarter of the best possible" {
+  var rng = random.new(each(0..100))
+  (workers, keys) = each((2, 4), (3, 3), (4, 2))
+  heavy = List.filled_by(keys, _ => Tally { left: rng.below(100), right: rng.below(100) })
+  hashed_loads = List.filled_by(workers, _ => rng.below(500))
+  copy_cost = rng.below(10).pow(3)
+
+  best = best_peak(heavy, hashed_loads, copy_cost)
+  expect best <= balance(heavy, hashed_loads, copy_cost).peak_load <= best + best / 4
+}

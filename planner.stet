@@ -61,12 +61,23 @@ pub fn plan(counts: Counts, workers: Int, copy_cost: Int, heavy_threshold: Int?,
 }
 
 fn total_load(counts: Counts, copy_cost: CopyCost) -> Int? {
+  spec exact = counts.tallies.values().sum(records => exact_load(records, copy_cost))
+
+  claim (result is none) == (exact > Int.max_value())
+
   var total = 0
-  for _, records in counts.tallies {
+  tallies = counts.tallies.values()
+  for at, records in tallies {
+    invariant total == tallies[..at].sum(done => exact_load(done, copy_cost))
+
     total = try total.checked_add(try checked_load(records, copy_cost))
   }
 
   total
+}
+
+spec fn is_heavy(counts: Counts, key: [u8], threshold: Int, copy_cost: Int) -> Bool {
+  counts.tallies.has(key) and exact_load(counts.of(key), copy_cost) >= threshold
 }
 
 fn tile_heavy_keys(
@@ -76,8 +87,13 @@ fn tile_heavy_keys(
   copy_cost: CopyCost,
   seed: u64,
 ) -> Routing {
+  claim result.workers == workers
+  claim every key, _ in result.grids { is_heavy(counts, key, threshold, copy_cost) }
+
   var heavy_keys = List<List<u8>>(), hashed_loads = List.filled(workers, 0)
   for key, records in counts.tallies {
+    invariant every found in heavy_keys { is_heavy(counts, found, threshold, copy_cost) }
+
     key_load = load(records, copy_cost)
     if key_load >= threshold {
       heavy_keys.push(key)
@@ -93,6 +109,8 @@ fn tile_heavy_keys(
 
   var grids = Map<List<u8>, Grid>()
   for at, key in heavy_keys {
+    invariant every tiled, _ in grids { is_heavy(counts, tiled, threshold, copy_cost) }
+
     grids[key] = Grid.of(placement.tiles[at]) else panic("a key's tiles are on different workers")
   }
 

@@ -7,6 +7,7 @@ import ./forecast
 import ./grid
 import ./planner
 import ./routing
+import ./work { exact_load }
 
 pub type WorkerCount = routing.WorkerCount
 
@@ -35,5 +36,24 @@ pub fn plan(
   heavy_threshold: Int? = none,
   seed: u64 = 0,
 ) -> Plan fails PlanError {
+  spec total = key_counts.tallies.values().sum(records => exact_load(records, copy_cost))
+  spec has_bad_setting = workers < 1 or copy_cost < 0 or (heavy_threshold else 0) < 0
+
+  claim fails == (has_bad_setting or total > Int.max_value())
+  claim if succeeds { result.routing.workers == workers }
+  claim if succeeds and heavy_threshold is some(given) { result.heavy_threshold == given }
+
+  // A key that's light, or wasn't counted, is never copied.
+  claim if succeeds {
+    every key: List<u8>, side: Side, turn: Int {
+      if not key_counts.tallies.has(key)
+          or exact_load(key_counts.of(key), copy_cost) < result.heavy_threshold {
+        result.routing.route(side, key, turn).size == 1
+      }
+    }
+  }
+
+  claim if succeeds { result.forecast.peak_load() <= result.peak_load_if_hashed }
+
   planner.plan(key_counts, workers, copy_cost, heavy_threshold, seed)
 }

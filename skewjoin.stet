@@ -6,6 +6,7 @@ import ./counts
 import ./forecast
 import ./grid
 import ./planner
+import ./router
 import ./routing
 import ./work { exact_load }
 
@@ -23,6 +24,7 @@ pub type Forecast = forecast.Forecast
 pub type Assignment = forecast.Assignment
 pub type Plan = planner.Plan
 pub type PlanError = planner.PlanError
+pub type Router = router.Router
 
 // Plans a join of the counted records on `workers` workers.
 //

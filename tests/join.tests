@@ -1,0 +1,110 @@
+// Runs whole joins as a user would, and compares them with a nested loop.
+
+import skewjoin { Assignment, Count, Counts, Forecast, Router, Routing, Side, Tally, plan }
+import ../helpers { KeyNumber, Workers, counts_of, numbered_counts }
+
+data Record { id: Int, side: Side, key: Text }
+
+type Senders = Int where 1 <= it <= 3
+type Few = Int where 0 <= it <= 5
+
+// Each row is a key, and how many more records it has on the left and on the right.
+type Rows = List<(KeyNumber, Few, Few)>
+
+fn records_of(rows: Rows) -> List<Record> {
+  var records = List<Record>()
+  for (number, left, right) in rows.first_items(40) {
+    for at in 0..left + right {
+      side: Side = if at < left { :left } else { :right }
+      records.push(Record { id: records.size, side, key: "key {number}" })
+    }
+  }
+
+  records
+}
+
+fn exact_counts(records: [Record]) -> Counts {
+  var counts = Counts.new()
+  for record in records { counts.add(record.side, record.key) }
+  counts
+}
+
+// Returns what each worker receives. The senders take turns, so that they're all active at once.
+fn shuffle(routing: Routing, records: [Record], senders: Senders) -> List<List<Record>> {
+  var routers = List.filled_by(senders, sender => Router.new(routing, sender))
+  var inboxes = List.filled(routing.workers, List<Record>())
+  for record in records {
+    for worker in routers[record.id % senders].route(record.side, record.key) {
+      inboxes[worker].push(record)
+    }
+  }
+
+  inboxes
+}
+
+fn nested_loop_join(records: [Record]) -> List<(Int, Int)> {
+  var pairs = List<(Int, Int)>()
+  for a in records.filter(record => record.side == :left) {
+    for b in records {
+      if b.side == :right and a.key == b.key { pairs.push((a.id, b.id)) }
+    }
+  }
+
+  pairs
+}
+
+fn tally(records: [Record]) -> Tally {
+  Tally {
+    left: records.count(record => record.side == :left),
+    right: records.count(record => record.side == :right),
+  }
+}
+
+test "every pair meets once, whether the counts are right, wrong or missing" (
+  rows: Rows,
+  guesses: List<(KeyNumber, u8, u8)>?,
+  workers: Workers,
+  senders: Senders,
+  copy_cost: Few,
+  seed: u64,
+) {
+  records = records_of(rows)
+  counts = guesses.map(guess => numbered_counts(guess)) else exact_counts(records)
+  inboxes = shuffle(plan(counts, workers, copy_cost, seed: seed).routing, records, senders)
+  expect inboxes.flat_map(inbox => nested_loop_join(inbox)).sorted() == nested_loop_join(records)
+}
+
+test "with exact counts and one sender, the forecast is what happens" (
+  rows: Rows,
+  workers: Workers,
+  copy_cost: Few,
+  threshold: u8?,
+) {
+  records = records_of(rows)
+  made = plan(exact_counts(records), workers, copy_cost, threshold.map(given => Int(given)))
+  inboxes = shuffle(made.routing, records, 1)
+  for worker, inbox in inboxes {
+    pairs = nested_loop_join(inbox).size
+    load = pairs + inbox.size * (1 + copy_cost)
+    expect made.forecast.workers[worker] == Assignment { received: tally(inbox), pairs, load }
+  }
+
+  (delivered, sent) = (tally(inboxes.flat_map(inbox => inbox)), tally(records))
+  expect made.forecast.copies
+    == Tally { left: delivered.left - sent.left, right: delivered.right - sent.right }
+
+  unplanned = shuffle(plan(Counts.new(), workers, copy_cost).routing, records, 1)
+  expect unplanned.map(inbox => nested_loop_join(inbox).size + inbox.size * (1 + copy_cost)).max()
+    == made.peak_load_if_hashed
+}
+
+test "senders with one record each still spread a heavy key" {
+  routing = plan(counts_of([("hot", 8, 0)]), 4, 0).routing
+  var received = [0; 4]
+  for sender in 0..8 {
+    var router = Router.new(routing, sender)
+    for worker in router.route(:left, "hot") { received[worker] += 1 }
+  }
+
+  expect received == [2, 2, 2, 2]
+}

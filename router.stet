@@ -41,3 +41,27 @@ pub fn Router.route(edit self, side: Side, key: [u8]) -> List<Int> {
 
   @routing.route(side, key, turn)
 }
+
+// The tiled keys that one sender had records for. A worker sees only its own tile, so without these
+// it can't tell a key with no partners from one whose partners all went elsewhere.
+pub type Summary {
+  pub readonly sender: Size,
+  left_keys: List<List<u8>>,
+  right_keys: List<List<u8>>,
+}
+
+pub fn Summary.keys(self, side: Side) -> [List<u8>] {
+  match side {
+    :left => @left_keys
+    :right => @right_keys
+  }
+}
+
+// Returns the message to send to every worker, after this sender's last record.
+pub fn Router.finish(take self) -> Summary {
+  Summary {
+    sender: @sender,
+    left_keys: @dealt.filter((_, dealt) => dealt.left > 0).keys(),
+    right_keys: @dealt.filter((_, dealt) => dealt.right > 0).keys(),
+  }
+}

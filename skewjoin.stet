@@ -6,6 +6,7 @@ import ./counts
 import ./forecast
 import ./grid
 import ./planner
+import ./receiver
 import ./router
 import ./routing
 import ./work { exact_load }
@@ -25,6 +26,10 @@ pub type Assignment = forecast.Assignment
 pub type Plan = planner.Plan
 pub type PlanError = planner.PlanError
 pub type Router = router.Router
+pub type Summary = router.Summary
+pub type Receiver = receiver.Receiver
+pub type UnknownSender = receiver.UnknownSender
+pub type SendersUnfinished = receiver.SendersUnfinished
 
 // Plans a join of the counted records on `workers` workers.
 //

@@ -1,6 +1,9 @@
 // Runs whole joins as a user would, and compares them with a nested loop.
 
-import skewjoin { Assignment, Count, Counts, Forecast, Router, Routing, Side, Tally, plan }
+import skewjoin {
+  Assignment, Counts, Receiver, Router, Routing, SendersUnfinished, Side, Summary, Tally,
+  UnknownSender, plan,
+}
 import ../helpers { KeyNumber, Workers, counts_of, numbered_counts }
 
 data Record { id: Int, side: Side, key: Text }
@@ -29,8 +32,10 @@ fn exact_counts(records: [Record]) -> Counts {
   counts
 }
 
-// Returns what each worker receives. The senders take turns, so that they're all active at once.
-fn shuffle(routing: Routing, records: [Record], senders: Senders) -> List<List<Record>> {
+data Delivery { inboxes: List<List<Record>>, summaries: List<Summary> }
+
+// The senders take turns, so that they're all active at once.
+fn shuffle(routing: Routing, records: [Record], senders: Senders) -> Delivery {
   var routers = List.filled_by(senders, sender => Router.new(routing, sender))
   var inboxes = List.filled(routing.workers, List<Record>())
   for record in records {
@@ -39,7 +44,9 @@ fn shuffle(routing: Routing, records: [Record], senders: Senders) -> List<List<R
     }
   }
 
-  inboxes
+  var summaries = List<Summary>()
+  for router in take routers { summaries.push(router.finish()) }
+  Delivery { inboxes, summaries }
 }
 
 fn nested_loop_join(records: [Record]) -> List<(Int, Int)> {
@@ -70,7 +77,7 @@ test "every pair meets once, whether the counts are right, wrong or missing" (
 ) {
   records = records_of(rows)
   counts = guesses.map(guess => numbered_counts(guess)) else exact_counts(records)
-  inboxes = shuffle(plan(counts, workers, copy_cost, seed: seed).routing, records, senders)
+  inboxes = shuffle(plan(counts, workers, copy_cost, seed: seed).routing, records, senders).inboxes
   expect inboxes.flat_map(inbox => nested_loop_join(inbox)).sorted() == nested_loop_join(records)
 }
 
@@ -82,7 +89,7 @@ test "with exact counts and one sender, the forecast is what happens" (
 ) {
   records = records_of(rows)
   made = plan(exact_counts(records), workers, copy_cost, threshold.map(given => Int(given)))
-  inboxes = shuffle(made.routing, records, 1)
+  inboxes = shuffle(made.routing, records, 1).inboxes
   for worker, inbox in inboxes {
     pairs = nested_loop_join(inbox).size
     load = pairs + inbox.size * (1 + copy_cost)
@@ -93,7 +100,7 @@ test "with exact counts and one sender, the forecast is what happens" (
   expect made.forecast.copies
     == Tally { left: delivered.left - sent.left, right: delivered.right - sent.right }
 
-  unplanned = shuffle(plan(Counts.new(), workers, copy_cost).routing, records, 1)
+  unplanned = shuffle(plan(Counts.new(), workers, copy_cost).routing, records, 1).inboxes
   expect unplanned.map(inbox => nested_loop_join(inbox).size + inbox.size * (1 + copy_cost)).max()
     == made.peak_load_if_hashed
 }
@@ -107,4 +114,63 @@ test "senders with one record each still spread a heavy key" {
   }
 
   expect received == [2, 2, 2, 2]
+}
+
+// Checks that the workers report each unmatched key and record once between them, and no others.
+fn expect_unmatched_once(routing: Routing, records: [Record], senders: Senders) {
+  delivery = shuffle(routing, records, senders)
+  var keys = List<(Side, List<u8>)>(), ids = List<Int>()
+  for worker, inbox in delivery.inboxes {
+    var receiver = Receiver.new(routing, worker, senders)
+    for record in inbox { receiver.add_record(record.side, record.key) }
+    for summary in delivery.summaries { receiver.add_summary(summary) }
+
+    for side in Side.all {
+      for key in receiver.unmatched_keys(side) { keys.push((side, key)) }
+
+      reported = receiver.keys_of_unmatched_records(side)
+      for record in inbox {
+        if record.side == side and reported.has(record.key) { ids.push(record.id) }
+      }
+    }
+  }
+
+  alone = records.filter(a => not records.any(b => b.key == a.key and b.side != a.side))
+  expect ids.sorted() == alone.map(record => record.id)
+
+  alone_keys = Set.of(alone.map(record => (record.side, copy record.key.bytes)))
+  expect Set.of(keys) == alone_keys and keys.size == alone_keys.size
+}
+
+test "what's unmatched is reported once, whether the counts are right, wrong or missing" (
+  rows: Rows,
+  guesses: List<(KeyNumber, u8, u8)>?,
+  workers: Workers,
+  senders: Senders,
+) {
+  records = records_of(rows)
+  counts = guesses.map(guess => numbered_counts(guess)) else exact_counts(records)
+  expect_unmatched_once(plan(counts, workers, 1).routing, records, senders)
+}
+
+test "a key that was tiled for both sides is reported right when it has few records, or none" {
+  routing = plan(counts_of([("key 0", 1000, 1000)]), 9, 1).routing
+  expect routing.grids.get("key 0")?.rows() == 3
+  expect_unmatched_once(routing, records_of([(0, each(0..=5), each(0..=5))]), each(1..=3))
+}
+
+test "nothing is called unmatched until every sender has finished" {
+  routing = plan(Counts.new(), 1, 0).routing
+  var receiver = Receiver.new(routing, 0, senders: 2)
+  receiver.add_record(:left, "a")
+
+  first = Router.new(routing, 0).finish()
+  receiver.add_summary(first)
+  receiver.add_summary(first)
+  expect receiver.add_summary(Router.new(routing, 2).finish()) fails UnknownSender { sender: 2 }
+  expect receiver.unmatched_keys(:left) fails SendersUnfinished { count: 1 }
+  expect receiver.keys_of_unmatched_records(:left) fails SendersUnfinished { count: 1 }
+
+  receiver.add_summary(Router.new(routing, 1).finish())
+  expect receiver.unmatched_keys(:left) == [copy "a".bytes]
 }

@@ -11,4 +11,4 @@
 3. A key that's on only one side is reported as unmatched once, and so is each of its records. A key that's on both sides never is.
 4. No worker is swamped: a heavy key is shared out, and the busiest worker is never busier than plain hashing would make it.
 5. If the counts are right, the predicted loads and copies are what really happens.
-6. Every machine routes alike: the same counts and settings give the same plan, and a plan that's sent elsewhere arrives unchanged or is refused.
+6. Every machine routes alike: the same counts and settings give the same plan, and a routing that's sent as JSON routes as the original does.

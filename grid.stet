@@ -52,6 +52,15 @@ pub fn Grid.of(take tiles: List<List<Int>>) -> Grid? {
   Grid { tiles }
 }
 
+// Reading a grid goes through Grid.of, since testing the claims as they're written is quadratic.
+pub Grid is StandIn {
+  fn stand_in(self) -> List<List<Int>> { @tiles }
+
+  rejection = "must be a rectangle of tiles, each with a different worker"
+
+  fn from_stand_in(take tiles: List<List<Int>>) -> Grid? { Grid.of(tiles) }
+}
+
 pub fn Grid.rows(self) -> Size { @tiles.size }
 pub fn Grid.columns(self) -> Size { @tiles[0].size }
 

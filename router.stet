@@ -1,5 +1,6 @@
 // Routes one sender's records, dealing each tiled key's records out in rotation.
 
+import json { Json }
 import ./counts { Side, Tally }
 import ./routing { Routing }
 
@@ -49,6 +50,8 @@ pub type Summary {
   left_keys: List<List<u8>>,
   right_keys: List<List<u8>>,
 }
+
+pub Summary is Json
 
 pub fn Summary.keys(self, side: Side) -> [List<u8>] {
   match side {

@@ -1,5 +1,6 @@
 // Says which workers each record goes to.
 
+import json { Json }
 import xxh
 import ./counts { Side }
 import ./grid { Grid }
@@ -17,6 +18,8 @@ pub type Routing {
       every worker in row { 0 <= worker < @workers }
     }
   }
+
+pub Routing is Json
 
 // Returns none if a grid names a worker that doesn't exist.
 pub fn Routing.of(workers: WorkerCount, seed: u64, take grids: Map<List<u8>, Grid>) -> Routing? {

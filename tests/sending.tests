@@ -1,0 +1,45 @@
+// A routing and a summary are sent between machines as JSON.
+
+import json
+import skewjoin { Router, Routing, Summary, plan }
+import ../helpers { KeyNumber, Workers, counts_of, numbered_counts }
+
+test "a routing reads back the same" (
+  rows: List<(KeyNumber, u8, u8)>,
+  workers: Workers,
+  seed: u64,
+) {
+  routing = plan(numbered_counts(rows), workers, 1, seed: seed).routing
+  received = json.decode<Routing>(json.encode(routing))
+  expect received.workers == workers and received.seed == seed
+  expect received.grids.map((key, grid) => (copy key, copy grid.tiles))
+    == routing.grids.map((key, grid) => (copy key, copy grid.tiles))
+}
+
+test "the JSON keeps its form, so that other versions can read it" {
+  routing = plan(counts_of([("hot", 100, 100)]), 4, 1).routing
+  expect json.encode(routing) == `{"workers":4,"seed":0,"grids":[["aG90",[[0,1],[2,3]]]]}`
+
+  var router = Router.new(routing, 7)
+  _ = router.route(:left, "hot")
+  _ = router.route(:right, "cold")
+  text = json.encode(router.finish())
+  expect text == `{"sender":7,"left_keys":["aG90"],"right_keys":[]}`
+  expect json.encode(json.decode<Summary>(text)) == text
+}
+
+test "a routing that would lose or repeat pairs is refused" {
+  text = each(
+    `{"workers":0,"seed":0,"grids":[]}`,
+    `{"workers":4,"grids":[]}`,
+    `{"workers":4,"seed":0}`,
+    `{"workers":4,"seed":0,"grids":[["aG90",[]]]}`,
+    `{"workers":4,"seed":0,"grids":[["aG90",[[0,1],[2]]]]}`,
+    `{"workers":4,"seed":0,"grids":[["aG90",[[0,1],[2,0]]]]}`,
+    `{"workers":4,"seed":0,"grids":[["aG90",[[0,4]]]]}`,
+    `{"workers":4,"seed":0,"grids":[["aG90",[[-1]]]]}`,
+    `{"workers":4,"seed":0,"grids":[["aG90",[[0]]],["aG90",[[1]]]]}`,
+  )
+
+  expect json.decode<Routing>(text) fails json.Error { .. }
+}

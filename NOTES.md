@@ -12,3 +12,11 @@
 4. No worker is swamped: a heavy key is shared out, and the busiest worker is never busier than plain hashing would make it.
 5. If the counts are right, the predicted loads and copies are what really happens.
 6. Every machine routes alike: the same counts and settings give the same plan, and a routing that's sent as JSON routes as the original does.
+
+## Other rules
+- Counts that are added for the same key and side are summed. A negative count, or a sum that doesn't fit in an Int, is refused and changes nothing.
+- A heavy key has at most one tile on each worker, and no more rows or columns than it has counted records on that side, though always at least one.
+- A heavy key that isn't cut has a grid of one tile, so that it can be put on a quiet worker.
+- The planner stops cutting finer once the busiest worker is within 1% of the average load, or of the most that hashed keys put on one worker.
+- A summary that arrives twice does no harm, and one from a sender that the Receiver doesn't expect is refused.
+- A routing's JSON, and its hash (XXH64 modulo the number of workers), are shared between machines, so they mustn't change.

@@ -14,6 +14,7 @@ pub fn both_report_key(a: Receiver, b: Receiver, side: Side, key: List<u8>) -> B
 pub fn both_report_record(a: Receiver, b: Receiver, side: Side, key: List<u8>, turn: Int) -> Bool {
   claim if succeeds and identical(a.routing, b.routing) and result { a.worker == b.worker }
 
+  // Naming the one place where the record can be reported lets the prover compare both with it.
   spec place = match side {
     :left => a.routing.meeting_place(key, turn, 0)
     :right => a.routing.meeting_place(key, 0, turn)

@@ -11,20 +11,23 @@ import ./router
 import ./routing
 import ./work { exact_load }
 
-pub type WorkerCount = routing.WorkerCount
-
-pub type Count = counts.Count
-
+// What a plan is made from.
 pub type Side = counts.Side
+pub type Count = counts.Count
 pub type Tally = counts.Tally
 pub type Counts = counts.Counts
 pub type CountError = counts.CountError
-pub type Grid = grid.Grid
-pub type Routing = routing.Routing
-pub type Forecast = forecast.Forecast
-pub type Assignment = forecast.Assignment
+
+// The plan.
 pub type Plan = planner.Plan
 pub type PlanError = planner.PlanError
+pub type Routing = routing.Routing
+pub type WorkerCount = routing.WorkerCount
+pub type Grid = grid.Grid
+pub type Forecast = forecast.Forecast
+pub type Assignment = forecast.Assignment
+
+// Carrying it out.
 pub type Router = router.Router
 pub type Summary = router.Summary
 pub type Receiver = receiver.Receiver

@@ -75,3 +75,16 @@ test "Zipf-distributed keys leave the busiest worker within 5% of an even share"
   workers = each(2, 7, 64, 251)
   expect plan(key_counts, workers, 10).forecast.peak_load() <= total / workers * 105 / 100
 }
+
+test "the largest joins that fit are shared out" {
+  (left, right, copy_cost) = each(
+    (Int.max_value(), 0, 0),
+    ((1 << 32) - 1, (1 << 31) - 1, 0),
+    (1, (1 << 62) - 1, 0),
+    (4, 3, Int.max_value() / 7 - 3),
+  )
+
+  made = plan(counts_of([("hot", left, right)]), each(2, 1000), copy_cost)
+  expect made.peak_load_if_hashed > Int.max_value() - 7
+  expect made.forecast.peak_load() < made.peak_load_if_hashed / 4 * 3
+}

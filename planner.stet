@@ -87,7 +87,7 @@ fn tile_heavy_keys(
   copy_cost: CopyCost,
   seed: u64,
 ) -> Routing {
-  claim result.workers == workers
+  claim result.workers == workers and result.seed == seed
   claim every key, _ in result.grids { is_heavy(counts, key, threshold, copy_cost) }
 
   var heavy_keys = List<List<u8>>(), hashed_loads = List.filled(workers, 0)

@@ -37,6 +37,7 @@ pub fn Routing.of(workers: WorkerCount, seed: u64, take grids: Map<List<u8>, Gri
 // Every machine has to agree on this, so it can't be a Map's own hash.
 pub fn hashed_worker(key: [u8], workers: WorkerCount, seed: u64) -> Int {
   claim 0 <= result < workers
+  claim result == Int(xxh.xxh64(key, seed)) % workers
 
   Int(xxh.xxh64(key, seed) % u64(workers))
 }
@@ -50,7 +51,7 @@ pub fn Routing.route(self, side: Side, key: [u8], turn: Int) -> List<Int> {
     every j in 0..i { result[i] != result[j] }
   }
 
-  claim if not @grids.has(key) { result.size == 1 }
+  claim if not @grids.has(key) { result == [hashed_worker(key, @workers, @seed)] }
 
   match @grids.get(key) {
     some(grid) => grid.route(side, turn)

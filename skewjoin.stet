@@ -50,7 +50,10 @@ pub fn plan(
   spec has_bad_setting = workers < 1 or copy_cost < 0 or (heavy_threshold else 0) < 0
 
   claim fails == (has_bad_setting or total > Int.max_value())
-  claim if succeeds { result.routing.workers == workers }
+  claim if succeeds {
+    result.routing.workers == workers and result.routing.seed == seed
+  }
+
   claim if succeeds and heavy_threshold is some(given) { result.heavy_threshold == given }
 
   // A key that's light, or wasn't counted, is never copied.

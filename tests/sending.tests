@@ -28,6 +28,16 @@ test "the JSON keeps its form, so that other versions can read it" {
   expect json.encode(json.decode<Summary>(text)) == text
 }
 
+test "a routing from another machine routes by its seed and its grids" {
+  text = `{"workers":1000,"seed":18364758544493064720,"grids":[["aG90",[[5,1,4],[0,2,3]]]]}`
+  routing = json.decode<Routing>(text)
+  expect routing.route(:left, "hot", 1) == [0, 2, 3]
+  expect routing.route(:right, "hot", 2) == [4, 3]
+  expect routing.route(:left, "cold", 0) == [978]
+  expect routing.route(:right, "Customer 1234 ", 0) == [20]
+  expect json.encode(routing) == text
+}
+
 test "a routing that would lose or repeat pairs is refused" {
   text = each(
     `{"workers":0,"seed":0,"grids":[]}`,

@@ -20,6 +20,20 @@ test "tiles avoid a worker that's busy with hashed keys" {
   expect placement.peak_load == 300
 }
 
+test "a peak is good enough within 1% of the average, or of the most that's hashed to one worker" {
+  (left, hashed_loads) = each((20_000, [0, 0]), (2, [0, 10_000]))
+  job = Job { heavy: [Tally { left }], hashed_loads, workers: 2, copy_cost: 0 }
+  cuts = job.cut(Int.max_value())
+  expect job.is_good_enough(Placement { tiles: [], peak_load: 10_100 }, cuts)
+  expect not job.is_good_enough(Placement { tiles: [], peak_load: 10_101 }, cuts)
+}
+
+test "a key is cut only if leaving it whole would be more than 1% over the average" {
+  whole = balance([Tally { left: 10_100 }, Tally { left: 9900 }], [0, 0], 0)
+  expect tile_counts(whole) == [1, 1] and whole.peak_load == 10_100
+  expect balance([Tally { left: 10_101 }, Tally { left: 9899 }], [0, 0], 0).peak_load <= 10_100
+}
+
 // The slow model. It returns the lowest peak of any way to cut and place the keys.
 fn best_peak(heavy: [Tally], loads: [Int], copy_cost: Int) -> Int {
   records = heavy.first() else return loads.max() else 0

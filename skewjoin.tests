@@ -73,7 +73,14 @@ test "Zipf-distributed keys leave the busiest worker within 5% of an even share"
   }
 
   workers = each(2, 7, 64, 251)
-  expect plan(key_counts, workers, 10).forecast.peak_load() <= total / workers * 105 / 100
+  made = plan(key_counts, workers, 10, seed: each(0, 1, 0xfedc_ba98_7654_3210))
+  expect made.forecast.peak_load() <= total / workers * 105 / 100
+}
+
+test "whatever the seed, tiles avoid the worker that a light key is hashed to" (seed: u64) {
+  key_counts = counts_of([("hot", 900, 0), ("warm", 300, 0)])
+  made = plan(key_counts, 4, 0, heavy_threshold: 301, seed: seed)
+  expect made.forecast.workers.map(worker => worker.load) == [300, 300, 300, 300]
 }
 
 test "the largest joins that fit are shared out" {

@@ -2,7 +2,7 @@
 // rest.
 
 import ./balance { balance }
-import ./counts { Counts }
+import ./counts { Count, Counts }
 import ./forecast { Forecast, predict }
 import ./grid { Grid }
 import ./routing { Routing, WorkerCount, hashed_worker }
@@ -44,7 +44,7 @@ pub fn plan(counts: Counts, workers: Int, copy_cost: Int, heavy_threshold: Int?,
 
   // A worker has at most one tile of each key, so no worker's load can be more than this.
   total = total_load(counts, copy_cost) else fail :too_much_work
-  threshold = heavy_threshold else max(total.ceil_div(workers).ceil_div(heavy_keys_per_worker), 1)
+  threshold = heavy_threshold else default_threshold(total, workers)
 
   hashed = Routing.of(workers, seed, Map()) else panic("a routing with no grids is valid")
   if_hashed = predict(hashed, counts, copy_cost)
@@ -60,10 +60,11 @@ pub fn plan(counts: Counts, workers: Int, copy_cost: Int, heavy_threshold: Int?,
   }
 }
 
-fn total_load(counts: Counts, copy_cost: CopyCost) -> Int? {
+fn total_load(counts: Counts, copy_cost: CopyCost) -> Count? {
   spec exact = counts.tallies.values().sum(records => exact_load(records, copy_cost))
 
   claim (result is none) == (exact > Int.max_value())
+  claim if result is some(sum) { sum == exact }
 
   var total = 0
   tallies = counts.tallies.values()
@@ -74,6 +75,13 @@ fn total_load(counts: Counts, copy_cost: CopyCost) -> Int? {
   }
 
   total
+}
+
+fn default_threshold(total: Count, workers: WorkerCount) -> Int {
+  claim result * heavy_keys_per_worker * workers >= max(total, 1)
+  claim (result - 1) * heavy_keys_per_worker * workers < max(total, 1)
+
+  max(total.ceil_div(workers).ceil_div(heavy_keys_per_worker), 1)
 }
 
 spec fn is_heavy(counts: Counts, key: [u8], threshold: Int, copy_cost: Int) -> Bool {

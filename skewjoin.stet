@@ -56,6 +56,12 @@ pub fn plan(
 
   claim if succeeds and heavy_threshold is some(given) { result.heavy_threshold == given }
 
+  // The default is the least load, above 0, that's 1/64 of an even share or more.
+  claim if succeeds and heavy_threshold is none {
+    result.heavy_threshold * 64 * workers >= max(total, 1)
+      and (result.heavy_threshold - 1) * 64 * workers < max(total, 1)
+  }
+
   // A key that's light, or wasn't counted, is never copied.
   claim if succeeds {
     every key: List<u8>, side: Side, turn: Int {

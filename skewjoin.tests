@@ -15,6 +15,15 @@ test "a key is heavy from the threshold up" {
   expect plan(key_counts, 4, 0, heavy_threshold: 121).routing.grids.is_empty()
 }
 
+test "by default, a key is heavy from 1/64 of an even share up" {
+  made = plan(counts_of([("hot", 25_401, 0), ("at", 100, 0), ("under", 99, 0)]), 4, 0)
+  expect made.heavy_threshold == 100
+  expect made.routing.grids.has("at") and not made.routing.grids.has("under")
+
+  expect plan(counts_of([("hot", 25_601, 0)]), 4, 0).heavy_threshold == 101
+  expect plan(Counts.new(), 4, 0).heavy_threshold == 1
+}
+
 test "a heavy key with no partners is shared out without copies" {
   made = plan(counts_of([("null", 0, 1000)]), 4, 0)
   expect made.forecast.workers.all(worker => worker.received == Tally { right: 250 })

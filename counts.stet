@@ -3,6 +3,8 @@
 pub type Side = left | right
 
 pub fn Side.other(self) -> Side {
+  claim result != self
+
   match self {
     :left => :right
     :right => :left
@@ -15,6 +17,8 @@ pub type Count = Int where it >= 0
 pub data Tally { left: Count = 0, right: Count = 0 }
 
 pub fn Tally.on(self, side: Side) -> Count {
+  claim result == if side is :left { @left } else { @right }
+
   match side {
     :left => @left
     :right => @right
@@ -47,6 +51,9 @@ pub fn Counts.add(edit self, side: Side, key: [u8], count: Int = 1) fails CountE
   claim if fails { identical(self, old self) }
   claim if succeeds { @of(key).on(side) == (old self).of(key).on(side) + count }
   claim @of(key).on(side.other()) == (old self).of(key).on(side.other())
+  claim every other: List<u8> {
+    other == key or @tallies.get(other) == (old @tallies).get(other)
+  }
 
   if count < 0 { fail :negative(count) }
 
@@ -59,4 +66,8 @@ pub fn Counts.add(edit self, side: Side, key: [u8], count: Int = 1) fails CountE
 }
 
 // A key that was never added has no records.
-pub fn Counts.of(self, key: [u8]) -> Tally { @tallies.get(key) else Tally {} }
+pub fn Counts.of(self, key: [u8]) -> Tally {
+  claim if @tallies.has(key) { result == @tallies[key] } else { result.left + result.right == 0 }
+
+  @tallies.get(key) else Tally {}
+}

@@ -16,7 +16,12 @@ pub data Forecast {
 }
 
 // Returns the busiest worker's load, which decides how long the join takes.
-pub fn Forecast.peak_load(self) -> Int { @workers.map(worker => worker.load).max() else 0 }
+pub fn Forecast.peak_load(self) -> Int {
+  claim every worker in @workers { worker.load <= result }
+  claim @workers.is_empty() or any worker in @workers { worker.load == result }
+
+  @workers.map(worker => worker.load).max() else 0
+}
 
 pub fn predict(routing: Routing, counts: Counts, copy_cost: CopyCost) -> Forecast {
   var workers = List.filled(routing.workers, Assignment {}), copies = Tally {}

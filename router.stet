@@ -7,16 +7,21 @@ import ./routing { Routing }
 // It's unique because a copy would lose track of what the original had dealt.
 pub unique type Router {
   pub readonly routing: Routing,
-  sender: Size,
-
-  // Has each key that's cut into several tiles, and no other.
+  pub readonly sender: Size,
   dealt: Map<List<u8>, Tally>,
+}
+  claim every key: List<u8> { @dealt.has(key) == @routing.is_cut(key) }
+
+// How many of a key's records have been routed. It stays at 0 for a key that isn't cut.
+pub spec fn Router.dealt_count(self, side: Side, key: [u8]) -> Int {
+  if @dealt.get(key) is some(dealt) { dealt.on(side) } else { 0 }
 }
 
 // Senders are numbered from 0. Each starts its rotation at its own number, so that many senders
 // with a few records each don't all choose the first row.
 pub fn Router.new(take routing: Routing, sender: Size) -> Router {
-  claim identical(result.routing, old routing)
+  claim identical(result.routing, old routing) and result.sender == sender
+  claim every side: Side, key: List<u8> { result.dealt_count(side, key) == 0 }
 
   var dealt = Map<List<u8>, Tally>()
   for key, grid in routing.grids {
@@ -28,8 +33,15 @@ pub fn Router.new(take routing: Routing, sender: Size) -> Router {
 
 // Returns the workers that the next record has to be sent to.
 pub fn Router.route(edit self, side: Side, key: [u8]) -> List<Int> {
-  claim identical(@routing, old @routing)
-  claim any chosen: Int { result == @routing.route(side, key, chosen) }
+  claim identical(@routing, old @routing) and @sender == old @sender
+
+  // A cut key's records on each side get consecutive turns, starting at the sender's number.
+  claim result == @routing.route(side, key, @sender + (old self).dealt_count(side, key))
+  claim every other_side: Side, other_key: List<u8> {
+    @dealt_count(other_side, other_key)
+      == (old self).dealt_count(other_side, other_key)
+        + Int(other_side == side and other_key == key and @routing.is_cut(key))
+  }
 
   var turn: Int = @sender
   if edit @dealt.get(key) is some(dealt) {

@@ -34,6 +34,11 @@ pub fn Routing.of(workers: WorkerCount, seed: u64, take grids: Map<List<u8>, Gri
   Routing { workers, seed, grids }
 }
 
+// Whether the key has more than one tile. If not, all of its records go to one worker.
+pub spec fn Routing.is_cut(self, key: [u8]) -> Bool {
+  @grids.get(key) is some(grid) and (grid.tiles.size > 1 or grid.tiles[0].size > 1)
+}
+
 // Every machine has to agree on this, so it can't be a Map's own hash.
 pub fn hashed_worker(key: [u8], workers: WorkerCount, seed: u64) -> Int {
   claim 0 <= result < workers

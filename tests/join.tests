@@ -105,6 +105,50 @@ test "with exact counts and one sender, the forecast is what happens" (
     == made.peak_load_if_hashed
 }
 
+test "each sender deals each side of each key in rotation, starting at its own number" {
+  routing = plan(counts_of([("a", 900, 900), ("b", 900, 900)]), 12, 1).routing
+  sender = each(0..=7)
+  var router = Router.new(routing, sender)
+  for turn in sender..sender + 7 {
+    for key in ["a", "b"] {
+      expect routing.grids.get(key) is some(grid) and grid.rows() > 1 and grid.columns() > 1
+      for side in Side.all {
+        expect router.route(side, key) == routing.route(side, key, turn)
+      }
+    }
+  }
+}
+
+test "with several senders, a tile is off by at most a record on each side for each sender" (
+  shares: List<(u8, u8)>,
+  workers: Workers,
+  copy_cost: Few,
+) {
+  // Each sender has its own number of records on each side, and there's one key.
+  senders = shares.first_items(6)
+  made = plan(numbered_counts(senders.map(((left, right)) => (0, left, right))), workers, copy_cost)
+
+  var inboxes = List.filled(workers, List<Record>())
+  for sender, (left, right) in senders {
+    var router = Router.new(made.routing, sender)
+    for id in 0..Int(left) + right {
+      record = Record { id, side: if id < left { :left } else { :right }, key: "key 0" }
+      for worker in router.route(record.side, record.key) { inboxes[worker].push(record) }
+    }
+  }
+
+  for side in Side.all {
+    predicted = made.forecast.workers.map(worker => worker.received.on(side))
+    received = inboxes.map(inbox => tally(inbox).on(side))
+    for worker in 0..workers {
+      expect (received[worker] - predicted[worker]).abs() <= senders.size
+    }
+
+    // The copies don't depend on who sends what.
+    expect received.sum() == predicted.sum()
+  }
+}
+
 test "senders with one record each still spread a heavy key" {
   routing = plan(counts_of([("hot", 8, 0)]), 4, 0).routing
   var received = [0; 4]

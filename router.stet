@@ -74,6 +74,11 @@ pub fn Summary.keys(self, side: Side) -> [List<u8>] {
 
 // Returns the message to send to every worker, after this sender's last record.
 pub fn Router.finish(take self) -> Summary {
+  claim result.sender == old @sender
+  claim every side: Side, key: List<u8> {
+    result.keys(side).has(key) == ((old self).dealt_count(side, key) > 0)
+  }
+
   Summary {
     sender: @sender,
     left_keys: @dealt.filter((_, dealt) => dealt.left > 0).keys(),

@@ -8,7 +8,7 @@ import ./routing { Routing }
 pub type Receiver {
   pub readonly routing: Routing,
   pub readonly worker: Int,
-  senders: Size,
+  pub readonly senders: Size,
   finished: Set<Int>,
   left_keys: Set<List<u8>>,
   right_keys: Set<List<u8>>,
@@ -24,8 +24,10 @@ pub spec fn Receiver.has_seen_only(self, side: Side, key: [u8]) -> Bool {
   @has_seen(side, key) and not @has_seen(side.other(), key)
 }
 
+pub spec fn Receiver.has_summary(self, sender: Int) -> Bool { @finished.has(sender) }
+
 pub spec fn Receiver.has_every_summary(self) -> Bool {
-  every sender in 0..@senders { @finished.has(sender) }
+  every sender in 0..@senders { @has_summary(sender) }
 }
 
 pub data UnknownSender { sender: Int }
@@ -71,7 +73,7 @@ pub fn Receiver.add_summary(edit self, summary: Summary) fails UnknownSender {
   claim identical(@routing, old @routing) and @worker == old @worker and @senders == old @senders
   claim if succeeds {
     every sender: Int {
-      @finished.has(sender) == ((old @finished).has(sender) or sender == summary.sender)
+      @has_summary(sender) == ((old self).has_summary(sender) or sender == summary.sender)
     }
   }
 

@@ -1,6 +1,7 @@
 // Predicts what a routing will ask of each worker.
 
-import ./counts { Counts, Tally }
+import ./counts { Counts, Side, Tally }
+import ./rotation { deliveries_if_hashed, deliveries_to_tile }
 import ./routing { Routing, hashed_worker }
 import ./work { CopyCost, Shape, load }
 
@@ -23,24 +24,110 @@ pub fn Forecast.peak_load(self) -> Int {
   @workers.map(worker => worker.load).max() else 0
 }
 
-pub fn predict(routing: Routing, counts: Counts, copy_cost: CopyCost) -> Forecast {
-  var workers = List.filled(routing.workers, Assignment {}), copies = Tally {}
-  for key, records in counts.tallies {
-    grid = routing.grids.get(key) else {
-      assign(edit workers[hashed_worker(key, routing.workers, routing.seed)], records, copy_cost)
-      continue
-    }
+pub type KeyCount = MapEntry<List<u8>, Tally>
 
-    shape = Shape { rows: grid.rows(), columns: grid.columns() }
-    add(edit copies, shape.copies(records))
-    for row, row_workers in grid.tiles {
-      for column, worker in row_workers {
-        assign(edit workers[worker], shape.tile(records, row, column), copy_cost)
-      }
+// Whether this is what the routing does with these records, if each key's turns start at 0.
+pub spec fn Forecast.is_right(self, routing: Routing, keys: [KeyCount], copy_cost: Int) -> Bool {
+  @workers.size == routing.workers
+    and @copies.left == keys.sum(key => copies_of(routing, key, :left))
+    and @copies.right == keys.sum(key => copies_of(routing, key, :right))
+    and every worker, given in @workers {
+      given.received.left == keys.sum(key => arrivals(routing, key, :left, worker))
+        and given.received.right == keys.sum(key => arrivals(routing, key, :right, worker))
+        and given.pairs == keys.sum(key => pairs_of(routing, key, worker))
+        and given.load
+          == given.pairs + (given.received.left + given.received.right) * (1 + copy_cost)
     }
+}
+
+pub spec fn copies_of(routing: Routing, counted: KeyCount, side: Side) -> Int {
+  counted.value.on(side) * (routing.fan_out(side, counted.key) - 1)
+}
+
+pub spec fn arrivals(routing: Routing, counted: KeyCount, side: Side, worker: Int) -> Int {
+  routing.deliveries(side, counted.key, 0, counted.value.on(side), worker)
+}
+
+pub spec fn pairs_of(routing: Routing, counted: KeyCount, worker: Int) -> Int {
+  arrivals(routing, counted, :left, worker) * arrivals(routing, counted, :right, worker)
+}
+
+pub fn predict(routing: Routing, counts: Counts, copy_cost: CopyCost) -> Forecast {
+  spec keys = counts.tallies.entry_list()
+
+  claim result.is_right(routing, keys, copy_cost)
+
+  var forecast = Forecast { workers: List.filled(routing.workers, Assignment {}), copies: Tally {} }
+  for key, records in counts.tallies {
+    invariant forecast.is_right(routing, keys[..keys.size - _rest.size()], copy_cost)
+
+    forecast.add_key(routing, key, records, copy_cost)
   }
 
-  Forecast { workers, copies }
+  forecast
+}
+
+fn Forecast.add_key(edit self, routing: Routing, key: [u8], records: Tally, copy_cost: CopyCost) {
+  require @workers.size == routing.workers
+
+  spec before = old @workers
+
+  claim @workers.size == routing.workers
+  claim @copies.left == old @copies.left + records.left * (routing.fan_out(:left, key) - 1)
+  claim @copies.right == old @copies.right + records.right * (routing.fan_out(:right, key) - 1)
+  claim every worker, after in @workers {
+    has_key_added(after, before[worker], routing, key, records, copy_cost, worker)
+  }
+
+  grid = routing.grids.get(key) else {
+    proof deliveries_if_hashed(routing, key, 0, records.left)
+    proof deliveries_if_hashed(routing, key, 0, records.right)
+    assign(edit @workers[hashed_worker(key, routing.workers, routing.seed)], records, copy_cost)
+    return
+  }
+
+  shape = Shape { rows: grid.rows(), columns: grid.columns() }
+  add(edit @copies, shape.copies(records))
+  for row, row_workers in grid.tiles {
+    invariant every other, after in @workers {
+      if any done in grid.tiles[..row] { done.has(other) } {
+        has_key_added(after, before[other], routing, key, records, copy_cost, other)
+      } else {
+        after == before[other]
+      }
+    }
+
+    for column, worker in row_workers {
+      invariant every other, after in @workers {
+        if row_workers[..column].has(other) or any done in grid.tiles[..row] { done.has(other) } {
+          has_key_added(after, before[other], routing, key, records, copy_cost, other)
+        } else {
+          after == before[other]
+        }
+      }
+
+      proof deliveries_to_tile(routing, :left, key, 0, records.left, row, column)
+      proof deliveries_to_tile(routing, :right, key, 0, records.right, row, column)
+      assign(edit @workers[worker], shape.tile(records, row, column), copy_cost)
+    }
+  }
+}
+
+spec fn has_key_added(
+  after: Assignment,
+  before: Assignment,
+  routing: Routing,
+  key: [u8],
+  records: Tally,
+  copy_cost: Int,
+  worker: Int,
+) -> Bool {
+  left = routing.deliveries(:left, key, 0, records.left, worker)
+  right = routing.deliveries(:right, key, 0, records.right, worker)
+  after.received.left == before.received.left + left
+    and after.received.right == before.received.right + right
+    and after.pairs == before.pairs + left * right
+    and after.load == before.load + left * right + (left + right) * (1 + copy_cost)
 }
 
 fn assign(edit worker: Assignment, records: Tally, copy_cost: CopyCost) {

@@ -39,6 +39,33 @@ pub spec fn Routing.is_cut(self, key: [u8]) -> Bool {
   @grids.get(key) is some(grid) and (grid.tiles.size > 1 or grid.tiles[0].size > 1)
 }
 
+// Whether a record with this turn is sent to the worker.
+pub spec fn Routing.reaches(self, side: Side, key: [u8], turn: Int, worker: Int) -> Bool {
+  grid = @grids.get(key) else return worker == hashed_worker(key, @workers, @seed)
+  match side {
+    :left => grid.tiles[turn.floor_mod(grid.tiles.size)].has(worker)
+    :right => any row in grid.tiles { row[turn.floor_mod(row.size)] == worker }
+  }
+}
+
+// How many workers each of a key's records on this side is sent to.
+pub spec fn Routing.fan_out(self, side: Side, key: [u8]) -> Int {
+  grid = @grids.get(key) else return 1
+  if side is :left { grid.tiles[0].size } else { grid.tiles.size }
+}
+
+// How many of a key's records on this side the worker gets, if they have the turns `from..to`.
+pub spec fn Routing.deliveries(
+  self,
+  side: Side,
+  key: [u8],
+  from: Int,
+  to: Int,
+  worker: Int,
+) -> Int {
+  range_list(from, to).count(turn => @reaches(side, key, turn, worker))
+}
+
 // Every machine has to agree on this, so it can't be a Map's own hash.
 pub fn hashed_worker(key: [u8], workers: WorkerCount, seed: u64) -> Int {
   claim 0 <= result < workers
@@ -50,7 +77,8 @@ pub fn hashed_worker(key: [u8], workers: WorkerCount, seed: u64) -> Int {
 // Returns the workers that a record has to be sent to. Any `turn` gives a correct join. The loads
 // are even if each key's records on each side are given consecutive turns.
 pub fn Routing.route(self, side: Side, key: [u8], turn: Int) -> List<Int> {
-  claim result.size >= 1
+  claim result.size >= 1 and result.size == @fan_out(side, key)
+  claim every worker: Int { result.has(worker) == @reaches(side, key, turn, worker) }
   claim every worker in result { 0 <= worker < @workers }
   claim every i in 0..result.size {
     every j in 0..i { result[i] != result[j] }

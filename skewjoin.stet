@@ -72,6 +72,10 @@ pub fn plan(
     }
   }
 
+  claim if succeeds {
+    result.forecast.is_right(result.routing, key_counts.tallies.entry_list(), copy_cost)
+  }
+
   claim if succeeds { result.forecast.peak_load() <= result.peak_load_if_hashed }
 
   planner.plan(key_counts, workers, copy_cost, heavy_threshold, seed)

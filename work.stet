@@ -23,6 +23,8 @@ pub fn checked_load(records: Tally, copy_cost: CopyCost) -> Int? {
 
 // For a part of a join whose whole load is known to fit.
 pub fn load(records: Tally, copy_cost: CopyCost) -> Int {
+  claim result == exact_load(records, copy_cost)
+
   checked_load(records, copy_cost) else panic("the whole join's load fits in an Int")
 }
 

@@ -2,8 +2,8 @@
 
 import ./counts { Counts, Side, Tally }
 import ./rotation { deliveries_if_hashed, deliveries_to_tile }
-import ./routing { Routing, hashed_worker }
-import ./work { CopyCost, Shape, load }
+import ./routing { Routing, WorkerCount, hashed_worker }
+import ./work { CopyCost, Shape, exact_load, load }
 
 // The records that one worker receives, the pairs that it finds, and the load that those add up to.
 pub data Assignment { received: Tally = Tally {}, pairs: Int = 0, load: Int = 0 }
@@ -35,8 +35,7 @@ pub spec fn Forecast.is_right(self, routing: Routing, keys: [KeyCount], copy_cos
       given.received.left == keys.sum(key => arrivals(routing, key, :left, worker))
         and given.received.right == keys.sum(key => arrivals(routing, key, :right, worker))
         and given.pairs == keys.sum(key => pairs_of(routing, key, worker))
-        and given.load
-          == given.pairs + (given.received.left + given.received.right) * (1 + copy_cost)
+        and given.load == routed_load(routing, keys, copy_cost, worker)
     }
 }
 
@@ -50,6 +49,43 @@ pub spec fn arrivals(routing: Routing, counted: KeyCount, side: Side, worker: In
 
 pub spec fn pairs_of(routing: Routing, counted: KeyCount, worker: Int) -> Int {
   arrivals(routing, counted, :left, worker) * arrivals(routing, counted, :right, worker)
+}
+
+// A worker's load if every key were hashed, whole, to one worker.
+pub spec fn load_if_hashed(
+  keys: [KeyCount],
+  workers: WorkerCount,
+  seed: u64,
+  copy_cost: Int,
+  worker: Int,
+) -> Int {
+  keys.sum(counted => if hashed_worker(counted.key, workers, seed) == worker {
+    exact_load(counted.value, copy_cost)
+  } else {
+    0
+  })
+}
+
+// A worker's load if it's sent these records, with each key's turns starting at 0.
+pub spec fn routed_load(routing: Routing, keys: [KeyCount], copy_cost: Int, worker: Int) -> Int {
+  left = keys.sum(key => arrivals(routing, key, :left, worker))
+  right = keys.sum(key => arrivals(routing, key, :right, worker))
+  keys.sum(key => pairs_of(routing, key, worker)) + (left + right) * (1 + copy_cost)
+}
+
+pub proof fn no_grids_is_hashing(routing: Routing, keys: [KeyCount], copy_cost: Int) {
+  require routing.grids.is_empty()
+
+  claim every worker: Int {
+    routed_load(routing, keys, copy_cost, worker)
+      == load_if_hashed(keys, routing.workers, routing.seed, copy_cost, worker)
+  }
+
+  if keys.last() is some(last) {
+    no_grids_is_hashing(routing, keys[..keys.size - 1], copy_cost)
+    deliveries_if_hashed(routing, last.key, 0, last.value.left)
+    deliveries_if_hashed(routing, last.key, 0, last.value.right)
+  }
 }
 
 pub fn predict(routing: Routing, counts: Counts, copy_cost: CopyCost) -> Forecast {

@@ -3,7 +3,7 @@
 
 import ./balance { balance }
 import ./counts { Count, Counts }
-import ./forecast { Forecast, predict }
+import ./forecast { Forecast, no_grids_is_hashing, predict }
 import ./grid { Grid }
 import ./routing { Routing, WorkerCount, hashed_worker }
 import ./work { CopyCost, checked_load, exact_load, load }
@@ -48,6 +48,8 @@ pub fn plan(counts: Counts, workers: Int, copy_cost: Int, heavy_threshold: Int?,
 
   hashed = Routing.of(workers, seed, Map()) else panic("a routing with no grids is valid")
   if_hashed = predict(hashed, counts, copy_cost)
+  proof no_grids_is_hashing(hashed, counts.tallies.entry_list(), copy_cost)
+
   tiled = tile_heavy_keys(counts, threshold, workers, copy_cost, seed)
   if_tiled = predict(tiled, counts, copy_cost)
 

@@ -3,7 +3,7 @@
 pub module
 
 import ./counts
-import ./forecast
+import ./forecast { load_if_hashed }
 import ./grid
 import ./planner
 import ./receiver
@@ -46,6 +46,7 @@ pub fn plan(
   heavy_threshold: Int? = none,
   seed: u64 = 0,
 ) -> Plan fails PlanError {
+  spec keys = key_counts.tallies.entry_list()
   spec total = key_counts.tallies.values().sum(records => exact_load(records, copy_cost))
   spec has_bad_setting = workers < 1 or copy_cost < 0 or (heavy_threshold else 0) < 0
 
@@ -72,8 +73,13 @@ pub fn plan(
     }
   }
 
+  // proved.stet goes on to show that these numbers are what real workers get.
+  claim if succeeds { result.forecast.is_right(result.routing, keys, copy_cost) }
   claim if succeeds {
-    result.forecast.is_right(result.routing, key_counts.tallies.entry_list(), copy_cost)
+    result.peak_load_if_hashed
+      == range_list(0, workers)
+        .map(worker => load_if_hashed(keys, workers, seed, copy_cost, worker))
+        .max()
   }
 
   claim if succeeds { result.forecast.peak_load() <= result.peak_load_if_hashed }

@@ -29,8 +29,8 @@ pub type KeyCount = MapEntry<List<u8>, Tally>
 // Whether this is what the routing does with these records, if each key's turns start at 0.
 pub spec fn Forecast.is_right(self, routing: Routing, keys: [KeyCount], copy_cost: Int) -> Bool {
   @workers.size == routing.workers
-    and @copies.left == keys.sum(key => copies_of(routing, key, :left))
-    and @copies.right == keys.sum(key => copies_of(routing, key, :right))
+    and @copies.left == routed_copies(routing, keys, :left)
+    and @copies.right == routed_copies(routing, keys, :right)
     and every worker, given in @workers {
       given.received.left == keys.sum(key => arrivals(routing, key, :left, worker))
         and given.received.right == keys.sum(key => arrivals(routing, key, :right, worker))
@@ -39,8 +39,8 @@ pub spec fn Forecast.is_right(self, routing: Routing, keys: [KeyCount], copy_cos
     }
 }
 
-pub spec fn copies_of(routing: Routing, counted: KeyCount, side: Side) -> Int {
-  counted.value.on(side) * (routing.fan_out(side, counted.key) - 1)
+pub spec fn routed_copies(routing: Routing, keys: [KeyCount], side: Side) -> Int {
+  keys.sum(counted => counted.value.on(side) * (routing.fan_out(side, counted.key) - 1))
 }
 
 pub spec fn arrivals(routing: Routing, counted: KeyCount, side: Side, worker: Int) -> Int {

@@ -1,10 +1,18 @@
 // Laws about several workers at once. This file is only here for its proofs. Its functions carry
 // out a join as README.md says to, with real Routers and Receivers.
 
-import ./counts { Side }
+part proofs/proved
+
+import ./counts { Counts, Side }
+import ./forecast {
+  Assignment, KeyCount, arrivals, routed_copies, load_if_hashed, no_grids_is_hashing, pairs_of,
+  routed_load,
+}
+import ./planner { Plan }
 import ./receiver { Receiver }
 import ./router { Router, Summary }
 import ./routing { Routing }
+import ./skewjoin
 
 pub data Record { side: Side, key: List<u8> }
 
@@ -25,6 +33,8 @@ fn send(routing: Routing, sender: Size, records: [Record], worker: Int) -> Deliv
     }
   }
 
+  claim is_dealt(result.inbox, routing, sender, records, worker)
+
   var router = Router.new(routing, sender), inbox = List<Record>()
   for at, next in records {
     invariant identical(router.routing, routing) and router.sender == sender
@@ -33,6 +43,7 @@ fn send(routing: Routing, sender: Size, records: [Record], worker: Int) -> Deliv
         == if routing.is_cut(record.key) { records[..at].count_of(record) } else { 0 }
     }
 
+    invariant is_dealt(inbox, routing, sender, records[..at], worker)
     invariant every record in inbox { records[..at].has(record) }
     invariant every record in records[..at] {
       if not routing.is_cut(record.key) {
@@ -44,6 +55,25 @@ fn send(routing: Routing, sender: Size, records: [Record], worker: Int) -> Deliv
   }
 
   Delivery { inbox, summary: router.finish() }
+}
+
+// Whether the inbox is the worker's share of the records, when each key's turns start at `first`.
+spec fn is_dealt(
+  inbox: [Record],
+  routing: Routing,
+  first: Int,
+  records: [Record],
+  worker: Int,
+) -> Bool {
+  every record: Record {
+    inbox.count_of(record) == routing.deliveries(
+      record.side,
+      record.key,
+      first,
+      first + records.count_of(record),
+      worker,
+    )
+  }
 }
 
 spec fn was_sent(shards: [List<Record>], record: Record) -> Bool {
@@ -163,4 +193,116 @@ pub fn both_report_record(a: Receiver, b: Receiver, side: Side, key: List<u8>, t
     and a.keys_of_unmatched_records(side).has(key)
     and route.has(b.worker)
     and b.keys_of_unmatched_records(side).has(key)
+}
+
+spec fn are_exact(counts: Counts, records: [Record]) -> Bool {
+  opaque
+  every record: Record {
+    counts.of(record.key).on(record.side) == records.count_of(record)
+  }
+}
+
+// What a nested loop would find.
+spec fn pairs_in(inbox: [Record]) -> Int {
+  inbox.sum(a => if a.side is :left {
+    inbox.count_of(Record { side: :right, key: a.key })
+  } else {
+    0
+  })
+}
+
+spec fn load_of(inbox: [Record], copy_cost: Int) -> Int {
+  pairs_in(inbox) + inbox.size * (1 + copy_cost)
+}
+
+spec fn is_peak(peak: Int, inboxes: [List<Record>], copy_cost: Int) -> Bool {
+  (every inbox in inboxes { load_of(inbox, copy_cost) <= peak })
+    and any inbox in inboxes { load_of(inbox, copy_cost) == peak }
+}
+
+// `fan_out` is the size of a record's route at any turn, so this doesn't depend on the senders.
+spec fn copies_made(routing: Routing, records: [Record], side: Side) -> Int {
+  records.sum(record => if record.side == side { routing.fan_out(side, record.key) - 1 } else { 0 })
+}
+
+// Returns what each worker gets when sender 0 has all of the records.
+fn send_to_all(routing: Routing, records: [Record]) -> List<List<Record>> {
+  claim result.size == routing.workers
+  claim every worker, inbox in result { is_dealt(inbox, routing, 0, records, worker) }
+
+  List.filled_by(routing.workers, worker => send(routing, 0, records, worker).inbox)
+}
+
+pub data Outcome { plan: Plan, inboxes: List<List<Record>>, hashed_inboxes: List<List<Record>> }
+
+// Plans a join and sends its records. Then it sends them again with no grids, for comparison.
+pub fn plan_and_send(
+  counts: Counts,
+  records: [Record],
+  workers: Int,
+  copy_cost: Int,
+  heavy_threshold: Int?,
+  seed: u64,
+) -> Outcome {
+  proved require are_exact(counts, records)
+
+  // Each worker gets the records, pairs and load that were predicted.
+  claim if succeeds { result.plan.forecast.workers.size == result.inboxes.size }
+  claim if succeeds {
+    every worker, predicted in result.plan.forecast.workers {
+      inbox = result.inboxes[worker]
+      predicted.received.left == inbox.count(record => record.side is :left)
+        and predicted.received.right == inbox.count(record => record.side is :right)
+        and predicted.pairs == pairs_in(inbox)
+        and predicted.load == load_of(inbox, copy_cost)
+    }
+  }
+
+  claim if succeeds {
+    result.plan.forecast.copies.left == copies_made(result.plan.routing, records, :left)
+      and result.plan.forecast.copies.right == copies_made(result.plan.routing, records, :right)
+  }
+
+  claim if succeeds {
+    is_peak(result.plan.peak_load_if_hashed, result.hashed_inboxes, copy_cost)
+  }
+
+  claim if succeeds {
+    is_peak(result.plan.forecast.peak_load(), result.inboxes, copy_cost)
+  }
+
+  // No worker is busier than plain hashing would have made the busiest.
+  claim if succeeds {
+    every inbox in result.inboxes { load_of(inbox, copy_cost) <= result.plan.peak_load_if_hashed }
+  }
+
+  plan = skewjoin.plan(counts, workers, copy_cost, heavy_threshold, seed)
+  proof copies_by_key(plan.routing, counts, records, :left)
+  proof copies_by_key(plan.routing, counts, records, :right)
+  prove plan.forecast.copies.left == copies_made(plan.routing, records, :left)
+  prove plan.forecast.copies.right == copies_made(plan.routing, records, :right)
+
+  hashed = Routing.of(workers, seed, Map()) else panic("a routing with no grids is valid")
+  inboxes = send_to_all(plan.routing, records)
+  hashed_inboxes = send_to_all(hashed, records)
+
+  proof inboxes_by_key(inboxes, plan.routing, counts, records, copy_cost)
+  proof inboxes_by_key(hashed_inboxes, hashed, counts, records, copy_cost)
+  proof no_grids_is_hashing(hashed, counts.tallies.entry_list(), copy_cost)
+  prove every worker, inbox in hashed_inboxes {
+    load_of(inbox, copy_cost)
+      == load_if_hashed(counts.tallies.entry_list(), workers, seed, copy_cost, worker)
+  }
+
+  prove every worker in 0..workers {
+    load_if_hashed(counts.tallies.entry_list(), workers, seed, copy_cost, worker)
+      <= plan.peak_load_if_hashed
+  }
+
+  prove any worker in 0..workers {
+    load_if_hashed(counts.tallies.entry_list(), workers, seed, copy_cost, worker)
+      == plan.peak_load_if_hashed
+  }
+
+  Outcome { plan, inboxes, hashed_inboxes }
 }

@@ -76,10 +76,13 @@ pub fn plan(
   // proved.stet goes on to show that these numbers are what real workers get.
   claim if succeeds { result.forecast.is_right(result.routing, keys, copy_cost) }
   claim if succeeds {
-    result.peak_load_if_hashed
-      == range_list(0, workers)
-        .map(worker => load_if_hashed(keys, workers, seed, copy_cost, worker))
-        .max()
+    peak = result.peak_load_if_hashed
+    (every worker in 0..workers {
+      load_if_hashed(keys, workers, seed, copy_cost, worker) <= peak
+    })
+      and any worker in 0..workers {
+        load_if_hashed(keys, workers, seed, copy_cost, worker) == peak
+      }
   }
 
   claim if succeeds { result.forecast.peak_load() <= result.peak_load_if_hashed }

@@ -10,6 +10,7 @@ import ./forecast {
 }
 import ./planner { Plan }
 import ./receiver { Receiver }
+import ./rotation { deliveries_are_even, has_key, period }
 import ./router { Router, Summary }
 import ./routing { Routing }
 import ./skewjoin
@@ -305,4 +306,42 @@ pub fn plan_and_send(
   }
 
   Outcome { plan, inboxes, hashed_inboxes }
+}
+
+// Returns how many records with this one's key and side the worker gets from all of the senders.
+pub fn received_from_all(
+  routing: Routing,
+  shards: [List<Record>],
+  record: Record,
+  worker: Int,
+) -> Int {
+  spec total = shards.sum(records => records.count_of(record))
+
+  // This is the number that a forecast from exact counts uses.
+  spec predicted = routing.deliveries(record.side, record.key, 0, total, worker)
+
+  claim predicted - shards.size <= result <= predicted + shards.size
+
+  spec parts = period(routing, record.side, record.key)
+  spec is_shared = has_key(routing, record.key, worker)
+  var received = 0
+  for sender, records in shards {
+    invariant {
+      shared = if is_shared { shards[..sender].sum(done => done.count_of(record)) } else { 0 }
+      -sender * (parts - 1) <= received * parts - shared <= sender * (parts - 1)
+    }
+
+    proof deliveries_are_even(
+      routing,
+      record.side,
+      record.key,
+      sender,
+      sender + records.count_of(record),
+      worker,
+    )
+    received += send(routing, sender, records, worker).inbox.count(arrived => arrived == record)
+  }
+
+  proof deliveries_are_even(routing, record.side, record.key, 0, total, worker)
+  received
 }

@@ -53,3 +53,52 @@ pub proof fn deliveries_if_hashed(routing: Routing, key: [u8], from: Int, to: In
       == if worker == hashed_worker(key, routing.workers, routing.seed) { to - from } else { 0 }
   }
 }
+
+// How many turns it takes for a key's rotation on this side to come round.
+pub spec fn period(routing: Routing, side: Side, key: [u8]) -> Int {
+  claim result >= 1
+
+  routing.fan_out(side.other(), key)
+}
+
+pub spec fn has_key(routing: Routing, key: [u8], worker: Int) -> Bool {
+  grid =
+    routing.grids.get(key) else return worker == hashed_worker(key, routing.workers, routing.seed)
+  any row in grid.tiles { row.has(worker) }
+}
+
+// Wherever the turns start, a worker gets less than one record more or fewer than an even share.
+pub proof fn deliveries_are_even(
+  routing: Routing,
+  side: Side,
+  key: [u8],
+  from: Int,
+  to: Int,
+  worker: Int,
+) {
+  require 0 <= from <= to
+
+  spec parts = period(routing, side, key)
+  spec shared = if has_key(routing, key, worker) { to - from } else { 0 }
+
+  claim -parts < routing.deliveries(side, key, from, to, worker) * parts - shared < parts
+
+  if routing.grids.get(key) is some(grid) {
+    if grid.tiles.find_where(workers => workers.has(worker)) is some(row) {
+      if grid.tiles[row].find(worker) is some(column) {
+        deliveries_to_tile(routing, side, key, from, to, row, column)
+        turns_are_even(from, to, parts, if side is :left { row } else { column })
+      }
+    }
+  } else {
+    deliveries_if_hashed(routing, key, from, to)
+  }
+}
+
+proof fn turns_are_even(from: Int, to: Int, parts: Int, part: Int) {
+  require 0 <= from <= to, 0 <= part < parts
+
+  claim -parts
+    < (turns_taken(to, parts, part) - turns_taken(from, parts, part)) * parts - (to - from)
+    < parts
+}

@@ -1,4 +1,5 @@
 import random
+import ./work { Shape }
 
 fn tile_counts(placement: Placement) -> List<Int> {
   placement.tiles.map(grid => grid.sum(row => row.size))
@@ -18,6 +19,13 @@ test "three keys are cut to fill two workers, unless copying costs more than it 
 test "tiles avoid a worker that's busy with hashed keys" {
   placement = balance([Tally { left: 900 }], [0, 300, 0, 0], 0)
   expect placement.peak_load == 300
+}
+
+test "the average load includes what the copies cost" {
+  records = Tally { left: 10, right: 10 }
+  job = Job { heavy: [records], hashed_loads: [40, 0], workers: 2, copy_cost: 9 }
+  halves = Cut { records, shape: Shape { rows: 2, columns: 1 } }
+  expect job.average_load([halves]) == 40 / 2 + 5 * 10 + (5 + 10) * 10
 }
 
 test "a peak is good enough within 1% of the average, or of the most that's hashed to one worker" {

@@ -23,6 +23,12 @@ pub Routing is Json
 
 // Returns none if a grid names a worker that doesn't exist.
 pub fn Routing.of(workers: WorkerCount, seed: u64, take grids: Map<List<u8>, Grid>) -> Routing? {
+  claim (result is not none) == every _, grid in old grids {
+    every row in grid.tiles {
+      every worker in row { 0 <= worker < workers }
+    }
+  }
+
   claim if result is some(routing) {
     routing.workers == workers and routing.seed == seed and identical(routing.grids, old grids)
   }

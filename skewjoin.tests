@@ -62,6 +62,10 @@ test "any join whose load fits in an Int is planned" (
 
   made = plan(key_counts, workers, copy_cost, threshold)
   expect made.forecast.peak_load() <= made.peak_load_if_hashed <= total
+  for key, grid in made.routing.grids {
+    records = key_counts.of(key)
+    expect grid.rows() <= max(records.left, 1) and grid.columns() <= max(records.right, 1)
+  }
 }
 
 test "the order of counting doesn't change the plan" (
@@ -90,6 +94,29 @@ test "whatever the seed, tiles avoid the worker that a light key is hashed to" (
   key_counts = counts_of([("hot", 900, 0), ("warm", 300, 0)])
   made = plan(key_counts, 4, 0, heavy_threshold: 301, seed: seed)
   expect made.forecast.workers.map(worker => worker.load) == [300, 300, 300, 300]
+}
+
+test "light keys are weighed with their copy cost" (seed: u64) {
+  key_counts = counts_of([("hot", 900, 0), ("warm", 300, 0)])
+  made = plan(key_counts, 4, 99, heavy_threshold: 30_001, seed: seed)
+  expect made.forecast.workers.all(worker => worker.load == 30_000)
+}
+
+test "dear copying makes for a squarer grid, with fewer copies" {
+  key_counts = counts_of([("hot", 1000, 1000)])
+  expect plan(key_counts, 17, 0).forecast.copies == Tally { left: 16_000 }
+  expect plan(key_counts, 17, 100).forecast.copies == Tally { left: 3000, right: 3000 }
+}
+
+test "one key is shared among ten thousand workers" {
+  (left, right, tile) = each(
+    (1_000_000, 0, Tally { left: 100 }),
+    (0, 1_000_000, Tally { right: 100 }),
+    (1_000_000, 1_000_000, Tally { left: 10_000, right: 10_000 }),
+  )
+
+  made = plan(counts_of([("hot", left, right)]), 10_000, 10)
+  expect made.forecast.peak_load() <= work.load(tile, 10) * 101 / 100
 }
 
 test "the largest joins that fit are shared out" {

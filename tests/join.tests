@@ -207,6 +207,7 @@ test "nothing is called unmatched until every sender has finished" {
   routing = plan(Counts.new(), 1, 0).routing
   var receiver = Receiver.new(routing, 0, senders: 2)
   receiver.add_record(:left, "a")
+  expect receiver.unmatched_keys(:left) fails SendersUnfinished { count: 2 }
 
   first = Router.new(routing, 0).finish()
   receiver.add_summary(first)

@@ -16,6 +16,17 @@ test "a routing reads back the same" (
     == routing.grids.map((key, grid) => (copy key, copy grid.tiles))
 }
 
+test "machines that count in different orders send the same JSON" (
+  rows: List<(KeyNumber, u8, u8)>,
+  workers: Workers,
+  copy_cost: u8,
+  seed: u64,
+) {
+  forward = plan(numbered_counts(rows), workers, copy_cost, seed: seed)
+  backward = plan(numbered_counts(rows.reversed()), workers, copy_cost, seed: seed)
+  expect json.encode(forward.routing) == json.encode(backward.routing)
+}
+
 test "the JSON keeps its form, so that other versions can read it" {
   routing = plan(counts_of([("hot", 100, 100)]), 4, 1).routing
   expect json.encode(routing) == `{"workers":4,"seed":0,"grids":[["aG90",[[0,1],[2,3]]]]}`
@@ -52,4 +63,19 @@ test "a routing that would lose or repeat pairs is refused" {
   )
 
   expect json.decode<Routing>(text) fails json.Error { .. }
+}
+
+test "a summary reads back with each side's keys, and is refused if a part is missing" {
+  summary = json.decode<Summary>(`{"sender":2,"left_keys":["aG90"],"right_keys":["/wA=",""]}`)
+  expect summary.sender == 2
+  expect summary.keys(:left) == [copy "hot".bytes] and summary.keys(:right) == [[0xff, 0], []]
+
+  text = each(
+    `{"sender":-1,"left_keys":[],"right_keys":[]}`,
+    `{"left_keys":[],"right_keys":[]}`,
+    `{"sender":0,"left_keys":[]}`,
+    `{"sender":0,"right_keys":[]}`,
+  )
+
+  expect json.decode<Summary>(text) fails json.Error { .. }
 }

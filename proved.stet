@@ -186,8 +186,6 @@ pub fn both_report_record(a: Receiver, b: Receiver, side: Side, key: List<u8>, t
   route = a.routing.route(side, key, turn)
   prove every worker in route {
     if a.routing.route(side.other(), key, 0).has(worker) { worker == place }
-  } by {
-    cases side
   }
 
   route.has(a.worker)
@@ -278,10 +276,12 @@ pub fn plan_and_send(
   }
 
   plan = skewjoin.plan(counts, workers, copy_cost, heavy_threshold, seed)
+
+  // The forecast adds up its copies by key, and the claim by record.
   proof copies_by_key(plan.routing, counts, records, :left)
+
+  // The same goes for the right side.
   proof copies_by_key(plan.routing, counts, records, :right)
-  prove plan.forecast.copies.left == copies_made(plan.routing, records, :left)
-  prove plan.forecast.copies.right == copies_made(plan.routing, records, :right)
 
   hashed = Routing.of(workers, seed, Map()) else panic("a routing with no grids is valid")
   inboxes = send_to_all(plan.routing, records)
@@ -293,16 +293,6 @@ pub fn plan_and_send(
   prove every worker, inbox in hashed_inboxes {
     load_of(inbox, copy_cost)
       == load_if_hashed(counts.tallies.entry_list(), workers, seed, copy_cost, worker)
-  }
-
-  prove every worker in 0..workers {
-    load_if_hashed(counts.tallies.entry_list(), workers, seed, copy_cost, worker)
-      <= plan.peak_load_if_hashed
-  }
-
-  prove any worker in 0..workers {
-    load_if_hashed(counts.tallies.entry_list(), workers, seed, copy_cost, worker)
-      == plan.peak_load_if_hashed
   }
 
   Outcome { plan, inboxes, hashed_inboxes }

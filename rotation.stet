@@ -39,9 +39,7 @@ pub proof fn deliveries_to_tile(
     deliveries_to_tile(routing, side, key, from, to - 1, row, column)
     one_more_turn(to - 1, parts, part)
     prove routing.reaches(side, key, to - 1, tiles[row][column])
-        == ((to - 1).floor_mod(parts) == part) by {
-      cases side
-    }
+      == ((to - 1).floor_mod(parts) == part)
   }
 }
 

@@ -4,6 +4,8 @@
 - **What is the cost of copying measured in?** It's taken to be a whole number of pairs, charged to a worker for each record that's sent to it.
 - **Who sets the heaviness threshold?** The spec doesn't list it among the inputs. The package works one out, and the caller may give another.
 - **Is it the key or its records that are reported as unmatched?** Both are offered, and both hold even if the counts were wrong.
+- **Must rules 4 and 5 be exact with several senders?** Senders don't coordinate, so they can't be. They're exact for sender 0 alone. Otherwise a tile can be off by a record on each side for each sender, and on a tiny join that can leave a worker busier than plain hashing would.
+- **Is there a largest number of workers?** The spec gives none, so none is refused for being too large. Memory is the limit, as README.md says.
 
 ## Rules that must always hold
 1. Every left record meets every right record with the same key at exactly one worker, even if the key is missing from the counts or they're wrong.
@@ -16,7 +18,7 @@
 ## Other rules
 - Counts that are added for the same key and side are summed. A negative count, or a sum that doesn't fit in an Int, is refused and changes nothing.
 - A heavy key has at most one tile on each worker, and no more rows or columns than it has counted records on that side, though always at least one.
-- A heavy key that isn't cut has a grid of one tile, so that it can be put on a quiet worker.
+- A heavy key that isn't cut has a grid of one tile, so that it can be put on a quiet worker. But if plain hashing has as low a peak, no key has a grid.
 - The planner stops cutting finer once the busiest worker is within 1% of the average load, or of the most that hashed keys put on one worker.
 - A summary that arrives twice does no harm, and one from a sender that the Receiver doesn't expect is refused.
 - A routing's JSON, and its hash (XXH64 modulo the number of workers), are shared between machines, so they mustn't change.

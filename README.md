@@ -28,7 +28,8 @@ fn main() {
 - **Counts** may be estimates, or cover only the commonest keys. Wrong counts spoil the balance and the forecast, but not the join. Scale a sample's counts up to the whole. A key is any bytes or text.
 - **Load** is measured in pairs. A worker's load is 1 for each pair that it finds, and 1 + `copy_cost` for each record that it's sent. The planner looks for the lowest load on the busiest worker.
 - **A key is heavy** if its own load reaches `heavy_threshold`, which by default is 1/64 of an even share of the join. A heavy key is only cut if that helps. A lower threshold evens out more of the hash's bad luck, and makes a larger plan. `seed` changes the hash, which isn't meant to withstand an attacker.
-- **`plan.forecast`** has each worker's records, pairs and load, and the number of extra copies on each side. With exact counts it's exact for sender 0 alone. Otherwise a tile can be off by a record on each side for each sender.
+- **`plan.forecast`** has each worker's records, pairs and load, and the number of extra copies on each side. With exact counts it's exact for sender 0 alone. Otherwise a tile can be off by a record on each side for each sender, though the copies are still exact.
+- **The number of workers is limited by memory.** Planning takes about 70 bytes for each worker, and more for each tile. Sharing one key among a million workers takes about 75 MB and 1.4 s, and among ten million 700 MB and 14 s. A number that's too large, such as 1,000,000,000,000, isn't refused: the program runs out of memory. So put a limit on a number of workers that comes from outside.
 - **On several machines,** send each one `json.encode(plan.routing)`, and give each sender its own Router, numbered from 0. To route with no state, call `routing.route(side, key, turn)`, where `turn` is a random number or the record's position among those with its key and side.
 
 ## Unmatched keys
@@ -38,16 +39,31 @@ A worker that has only a tile can't tell whether a key has no partners, or they 
 3. `unmatched_keys(side)` then lists the one-sided keys that this worker should report. To report records, emit those on that side whose key is in `keys_of_unmatched_records(side)`. Both fail if a sender's summary is missing.
 
 ## What's proved
+The proofs are about calls that return. They assume that memory doesn't run out, and don't rule out a panic. Those about a whole join are in proved.stet.
+
+**Routing**
 - Any left record and right record with the same key have exactly one worker in common, whatever the counts were. Each record goes to at least one worker, only to workers that exist, and to none twice. That holds for every Routing, since each is checked as it's planned or read, and for every Router that uses it.
-- A key that's below the threshold, or missing from the counts, is never copied.
-- Planning is refused exactly when there are no workers, a setting is negative, or the join's total load doesn't fit in an Int.
-- The forecast's peak load is never above `peak_load_if_hashed`. The planner compares the two on every call, and keeps plain hashing if it's as good.
-- Only one worker can list a key as unmatched, and only one of those that got a record can be told to report it.
+- A key that's below the threshold, or missing from the counts, is never copied. The default threshold is 1/64 of an even share, rounded up, and at least 1.
+- A key that has no grid goes to the XXH64 hash of the whole key, with the caller's seed, modulo the number of workers.
+- Planning is refused exactly when there are no workers, a setting is negative, or the join's total load doesn't fit in an Int. It isn't refused for having more workers than fit in memory.
+
+**Unmatched keys**
+- If the three steps above are followed, each key that's on only one side is reported exactly once, and so is each of its records. No other key or record is reported. That holds for any routing, any records and any number of senders, so wrong counts can't break it.
+- That proof takes the senders one after another. But a Receiver's answers are also proved to depend only on which keys and summaries it was given, and not on their order or on repeats. It refuses to answer exactly when a summary is missing.
+- The proofs stop at the network. It's up to you to deliver every record, and to give each sender a different number.
+
+**The forecast,** if the counts are exact
+- When sender 0 sends everything, each worker gets exactly the predicted records, pairs and load.
+- With several senders, the number of a key's records that a worker gets on each side is off by at most the number of senders. The predicted copies are exact for any senders.
+- `peak_load_if_hashed` is the load that the busiest worker would really have if every key were hashed.
+- When sender 0 sends everything, no worker's load is above that. This is checked on every call: the planner compares the two forecasts, and keeps plain hashing if it's as good. With several senders, the small errors above can put a worker over it.
 
 ## What's only tested
-- That every unmatched key and record is reported, and that no matched one is. Whole joins are compared with a nested loop, with right, wrong and missing counts, and several senders.
-- That the forecast and `peak_load_if_hashed` are what really happens.
-- Balance. The search is greedy, and needn't find the best plan. On the small joins tried, it's within a quarter of an exhaustive search, and on Zipf-distributed keys within 5% of an even share.
-- That planning never panics, that the order of counting doesn't matter, and that JSON reads back the same.
+- Balance, including that a heavy key is cut at all. The search is greedy, and needn't find the best plan. On the small joins tried, it's within a quarter of an exhaustive search, and on Zipf-distributed keys within 5% of an even share, with several seeds. Where the search stops, and how few copies a grid makes, are only tested too.
+- That planning doesn't panic, so long as the workers fit in memory. It's tried on generated counts and settings with up to 20 workers, and on examples with up to 10,000.
+- That the order of counting doesn't change the plan.
+- That routings and summaries keep their JSON form and read back the same, and that the hash agrees with the reference implementation of XXH64.
+
+Whole joins are also compared with a nested loop, with right, wrong and missing counts, and with several senders taking turns.
 
 test/large.stet plans a million keys for a thousand workers in about 0.1 s, and routes about 17 million records a second.

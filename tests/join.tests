@@ -160,6 +160,28 @@ test "senders with one record each still spread a heavy key" {
   expect received == [2, 2, 2, 2]
 }
 
+// Returns how many records each worker gets, if every sender has `share` of the key "hot".
+fn received_from_senders(routing: Routing, side: Side, senders: Size, share: Int) -> List<Int> {
+  var received = List.filled(routing.workers, 0)
+  for sender in 0..senders {
+    var router = Router.new(routing, sender)
+    for _ in 0..share {
+      for worker in router.route(side, "hot") { received[worker] += 1 }
+    }
+  }
+
+  received
+}
+
+test "a hundred senders share a heavy key among a thousand workers" {
+  made = plan(counts_of([("hot", 10_000, 0)]), 1000, 10)
+  expect made.forecast.workers.all(worker => worker.received.left == 10)
+
+  received = received_from_senders(made.routing, :left, senders: 100, share: 100)
+  expect (received.max() else 0) <= 13
+  expect (received.min() else 0) >= 7
+}
+
 // Checks that the workers report each unmatched key and record once between them, and no others.
 fn expect_unmatched_once(routing: Routing, records: [Record], senders: Senders) {
   delivery = shuffle(routing, records, senders)

@@ -182,6 +182,27 @@ test "a hundred senders share a heavy key among a thousand workers" {
   expect (received.min() else 0) >= 7
 }
 
+type Many = Int where 1 <= it <= 120
+type Share = Int where 0 <= it <= 30
+
+test "however many senders have equal shares, a tile is off by at most 3 records on each side" (
+  workers: Many,
+  senders: Many,
+  left_share: Share,
+  right_share: Share,
+  copy_cost: Few,
+) {
+  shares = Tally { left: left_share, right: right_share }
+  counts = counts_of([("hot", senders * left_share, senders * right_share)])
+  made = plan(counts, workers, copy_cost)
+  for side in Side.all {
+    received = received_from_senders(made.routing, side, senders, shares.on(side))
+    for worker, predicted in made.forecast.workers {
+      expect (received[worker] - predicted.received.on(side)).abs() <= 3
+    }
+  }
+}
+
 // Checks that the workers report each unmatched key and record once between them, and no others.
 fn expect_unmatched_once(routing: Routing, records: [Record], senders: Senders) {
   delivery = shuffle(routing, records, senders)

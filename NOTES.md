@@ -4,7 +4,7 @@
 - **What is the cost of copying measured in?** It's taken to be a whole number of pairs, charged to a worker for each record that's sent to it.
 - **Who sets the heaviness threshold?** The spec doesn't list it among the inputs. The package works one out, and the caller may give another.
 - **Is it the key or its records that are reported as unmatched?** Both are offered, and both hold even if the counts were wrong.
-- **Must rules 4 and 5 be exact with several senders?** Senders don't coordinate, so they can't be. They're exact for sender 0 alone. Otherwise a tile can be off by a record on each side for each sender, and on a tiny join that can leave a worker busier than plain hashing would.
+- **Must rules 4 and 5 be exact with several senders?** Senders don't coordinate, so they can't be. They're exact for sender 0 alone. Otherwise a tile can be off by a record on each side for each sender, and where a tile has few records for each sender, that can leave a worker busier than plain hashing would. A key of 1,000 by 1,000, split at random among 1,000 senders, put the busiest of 1,000 workers at 1.7 times the predicted peak.
 - **Is there a largest number of workers?** The spec gives none, so none is refused for being too large. Memory is the limit, as README.md says.
 
 ## Rules that must always hold
@@ -20,5 +20,6 @@
 - A heavy key has at most one tile on each worker, and no more rows or columns than it has counted records on that side, though always at least one.
 - A heavy key that isn't cut has a grid of one tile, so that it can be put on a quiet worker. But if plain hashing has as low a peak, no key has a grid.
 - The planner stops cutting finer once the busiest worker is within 1% of the average load, or of the most that hashed keys put on one worker.
+- Sender 0 starts dealing a key's records at its first row and column. The other senders' starts are spread evenly, and no row or column is a start twice until each has been one.
 - A summary that arrives twice does no harm, and one from a sender that the Receiver doesn't expect is refused.
 - A routing's JSON, and its hash (XXH64 modulo the number of workers), are shared between machines, so they mustn't change.

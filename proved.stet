@@ -11,7 +11,7 @@ import ./forecast {
 import ./planner { Plan }
 import ./receiver { Receiver }
 import ./rotation { deliveries_are_even, has_key, period }
-import ./router { Router, Summary }
+import ./router { Router, Summary, first_turns }
 import ./routing { Routing }
 import ./skewjoin
 
@@ -58,15 +58,16 @@ fn send(routing: Routing, sender: Size, records: [Record], worker: Int) -> Deliv
   Delivery { inbox, summary: router.finish() }
 }
 
-// Whether the inbox is the worker's share of the records, when each key's turns start at `first`.
+// Whether the inbox is the worker's share of this sender's records.
 spec fn is_dealt(
   inbox: [Record],
   routing: Routing,
-  first: Int,
+  sender: Size,
   records: [Record],
   worker: Int,
 ) -> Bool {
   every record: Record {
+    first = first_turns(routing, sender, record.key).on(record.side)
     inbox.count_of(record) == routing.deliveries(
       record.side,
       record.key,
@@ -321,12 +322,13 @@ pub fn received_from_all(
       -sender * (parts - 1) <= received * parts - shared <= sender * (parts - 1)
     }
 
+    spec first = first_turns(routing, sender, record.key).on(record.side)
     proof deliveries_are_even(
       routing,
       record.side,
       record.key,
-      sender,
-      sender + records.count_of(record),
+      first,
+      first + records.count_of(record),
       worker,
     )
     received += send(routing, sender, records, worker).inbox.count(arrived => arrived == record)

@@ -1,54 +1,87 @@
 // Routes one sender's records, dealing each tiled key's records out in rotation.
 
 import json { Json }
-import ./counts { Side, Tally }
+import ./counts { Count, Side, Tally }
 import ./routing { Routing }
+
+// For each side of a cut key, the turn that the sender began at, and how many records it has dealt.
+type Rotation { first: Tally, dealt: Tally = Tally {} }
 
 // It's unique because a copy would lose track of what the original had dealt.
 pub unique type Router {
   pub readonly routing: Routing,
   pub readonly sender: Size,
-  dealt: Map<List<u8>, Tally>,
+  rotations: Map<List<u8>, Rotation>,
 }
-  claim every key: List<u8> { @dealt.has(key) == @routing.is_cut(key) }
+  claim every key: List<u8> { @rotations.has(key) == @routing.is_cut(key) }
+  claim every key, rotation in @rotations { rotation.first == first_turns(@routing, @sender, key) }
 
 // How many of a key's records have been routed. It stays at 0 for a key that isn't cut.
 pub spec fn Router.dealt_count(self, side: Side, key: [u8]) -> Int {
-  if @dealt.get(key) is some(dealt) { dealt.on(side) } else { 0 }
+  if @rotations.get(key) is some(rotation) { rotation.dealt.on(side) } else { 0 }
 }
 
-// Senders are numbered from 0. Each starts its rotation at its own number, so that many senders
-// with a few records each don't all choose the first row.
+// Returns the row and the column at which a sender starts to deal a key's records.
+pub fn first_turns(routing: Routing, sender: Size, key: [u8]) -> Tally {
+  claim if sender == 0 or not routing.is_cut(key) { result == Tally {} }
+
+  grid = routing.grids.get(key) else return Tally {}
+  Tally { left: first_part(sender, grid.rows()), right: first_part(sender, grid.columns()) }
+}
+
+// A sender's leftover records go to the parts just after its first, so senders that start close
+// together swamp those parts. Here the first `parts` senders each get a different part, in the
+// order of their points on a circle, which spreads them evenly however few they are.
+fn first_part(sender: Size, parts: Size) -> Count {
+  require parts >= 1
+
+  claim if sender % parts == 0 { result == 0 }
+
+  own = golden_point(sender % parts)
+  List.filled_by(parts, other => golden_point(other)).count(point => point < own)
+}
+
+// Each step is 0.618 of the way round a circle of 2^64, which lands in one of the widest gaps.
+fn golden_point(steps: Size) -> u64 { u64(steps) *% 0x9e37_79b9_7f4a_7c15 }
+
+// Senders are numbered from 0, and the number decides where each rotation starts.
 pub fn Router.new(take routing: Routing, sender: Size) -> Router {
   claim identical(result.routing, old routing) and result.sender == sender
   claim every side: Side, key: List<u8> { result.dealt_count(side, key) == 0 }
 
-  var dealt = Map<List<u8>, Tally>()
+  var rotations = Map<List<u8>, Rotation>()
   for key, grid in routing.grids {
-    if grid.rows() > 1 or grid.columns() > 1 { dealt[key] = Tally {} }
+    if grid.rows() > 1 or grid.columns() > 1 {
+      rotations[key] = Rotation { first: first_turns(routing, sender, key) }
+    }
   }
 
-  Router { routing, sender, dealt }
+  Router { routing, sender, rotations }
 }
 
 // Returns the workers that the next record has to be sent to.
 pub fn Router.route(edit self, side: Side, key: [u8]) -> List<Int> {
   claim identical(@routing, old @routing) and @sender == old @sender
 
-  // A cut key's records on each side get consecutive turns, starting at the sender's number.
-  claim result == @routing.route(side, key, @sender + (old self).dealt_count(side, key))
+  // A cut key's records on each side get consecutive turns.
+  claim result == @routing.route(
+    side,
+    key,
+    first_turns(@routing, @sender, key).on(side) + (old self).dealt_count(side, key),
+  )
+
   claim every other_side: Side, other_key: List<u8> {
     @dealt_count(other_side, other_key)
       == (old self).dealt_count(other_side, other_key)
         + Int(other_side == side and other_key == key and @routing.is_cut(key))
   }
 
-  var turn: Int = @sender
-  if edit @dealt.get(key) is some(dealt) {
-    turn += dealt.on(side)
+  var turn = 0
+  if edit @rotations.get(key) is some(rotation) {
+    turn = rotation.first.on(side) + rotation.dealt.on(side)
     match side {
-      :left => dealt.left += 1
-      :right => dealt.right += 1
+      :left => rotation.dealt.left += 1
+      :right => rotation.dealt.right += 1
     }
   }
 
@@ -81,7 +114,7 @@ pub fn Router.finish(take self) -> Summary {
 
   Summary {
     sender: @sender,
-    left_keys: @dealt.filter((_, dealt) => dealt.left > 0).keys(),
-    right_keys: @dealt.filter((_, dealt) => dealt.right > 0).keys(),
+    left_keys: @rotations.filter((_, rotation) => rotation.dealt.left > 0).keys(),
+    right_keys: @rotations.filter((_, rotation) => rotation.dealt.right > 0).keys(),
   }
 }

@@ -105,14 +105,20 @@ test "with exact counts and one sender, the forecast is what happens" (
     == made.peak_load_if_hashed
 }
 
-test "each sender deals each side of each key in rotation, starting at its own number" {
+test "each sender deals each side of each key in rotation, from its own starting place" {
   routing = plan(counts_of([("a", 900, 900), ("b", 900, 900)]), 12, 1).routing
+
+  // Where the first senders start, for each number of rows or columns.
+  starts = Map<Int, List<Int>>.of_pairs([(2, [0, 1]), (3, [0, 2, 1]), (4, [0, 2, 1, 3])])
   sender = each(0..=7)
   var router = Router.new(routing, sender)
-  for turn in sender..sender + 7 {
+  for dealt in 0..7 {
     for key in ["a", "b"] {
-      expect routing.grids.get(key) is some(grid) and grid.rows() > 1 and grid.columns() > 1
+      grid = routing.grids[key]
+      expect grid.rows() > 1 and grid.columns() > 1
       for side in Side.all {
+        parts = if side is :left { grid.rows() } else { grid.columns() }
+        turn = starts[parts][sender % parts] + dealt
         expect router.route(side, key) == routing.route(side, key, turn)
       }
     }

@@ -1,5 +1,7 @@
 // Runs whole joins as a user would, and compares them with a nested loop.
 
+import sim
+import tasks
 import skewjoin {
   Assignment, Counts, Receiver, Router, Routing, SendersUnfinished, Side, Summary, Tally,
   UnknownSender, plan,
@@ -267,4 +269,21 @@ test "nothing is called unmatched until every sender has finished" {
 
   receiver.add_summary(Router.new(routing, 1).finish())
   expect receiver.unmatched_keys(:left) == [copy "a".bytes]
+}
+
+test "a Receiver with no senders refuses a record, and so never calls a matched key unmatched" {
+  routing = plan(counts_of([("hot", 1000, 1000)]), 4, 1).routing
+
+  // Without a Router, a left record is sent to worker 0, and its partner to other workers.
+  expect routing.route(:left, "hot", 0).has(0) and not routing.route(:right, "hot", 1).has(0)
+
+  sim.allow_panics(1)
+  expect tasks.isolated(() => {
+    var receiver = Receiver.new(routing, 0, senders: 0)
+    receiver.add_record(:left, "hot")
+    receiver.unmatched_keys(:left)
+  }) fails tasks.StopReport { reason: :panic, .. }
+
+  // A join with no senders and no records is fine.
+  expect Receiver.new(routing, 0, senders: 0).unmatched_keys(:left).is_empty()
 }

@@ -15,6 +15,9 @@ pub type Receiver {
 }
   claim every sender in @finished { 0 <= sender < @senders }
 
+  // No key is judged without a summary to say what went to the other tiles.
+  claim if @senders == 0 { @left_keys.is_empty() and @right_keys.is_empty() }
+
 // Whether a record or a summary has shown this worker that the key is on this side.
 pub spec fn Receiver.has_seen(self, side: Side, key: [u8]) -> Bool {
   if side is :left { @left_keys.has(key) } else { @right_keys.has(key) }

@@ -33,7 +33,7 @@ fn main() {
 - **On several machines,** send each one `json.encode(plan.routing)`, and give each sender its own Router, numbered from 0. To route with no state, call `routing.route(side, key, turn)`, where `turn` is a random number or the record's position among those with its key and side.
 
 ## Unmatched keys
-A worker that has only a tile can't tell whether a key has no partners, or they all went to other tiles. So for an outer join:
+A worker that has only a tile can't tell whether a key has no partners, or they all went to other tiles. So for an outer join, send every record through a Router, since `routing.route` alone leaves no summary. A Receiver with no senders panics if it's given a record.
 1. Each worker makes a `Receiver.new(routing, worker, senders)`, and calls `add_record(side, key)` for each record that arrives.
 2. After its last record, each sender gives `router.finish()` to every worker. That's a Summary of the tiled keys that it saw, which can be sent as JSON. The worker passes it to `add_summary`, after that sender's records.
 3. `unmatched_keys(side)` then lists the one-sided keys that this worker should report. To report records, emit those on that side whose key is in `keys_of_unmatched_records(side)`. Both fail if a sender's summary is missing.

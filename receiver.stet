@@ -57,8 +57,11 @@ pub fn Receiver.new(take routing: Routing, worker: Int, senders: Size) -> Receiv
   Receiver { routing, worker, senders, finished: Set(), left_keys: Set(), right_keys: Set() }
 }
 
-// Call this for each record that arrives at the worker.
+// Call this for each record that arrives at the worker. It has to have come through a Router, since
+// only a Router's summary can tell the other workers about it.
 pub fn Receiver.add_record(edit self, side: Side, key: [u8]) {
+  require @senders >= 1
+
   claim identical(self, Receiver { ..old self, left_keys: @left_keys, right_keys: @right_keys })
   claim every other_side: Side, other_key: List<u8> {
     @has_seen(other_side, other_key)

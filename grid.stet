@@ -12,6 +12,10 @@ pub type Grid { pub readonly tiles: List<List<Int>> }
   // or find pairs that belong to another worker's tile.
   claim has_no_repeats(@tiles)
 
+spec fn is_rectangle(tiles: [List<Int>]) -> Bool {
+  tiles.size > 0 and tiles[0].size > 0 and every row in tiles { row.size == tiles[0].size }
+}
+
 spec fn has_no_repeats(tiles: [List<Int>]) -> Bool {
   every row, workers in tiles {
     every column, worker in workers {
@@ -26,6 +30,7 @@ spec fn has_no_repeats(tiles: [List<Int>]) -> Bool {
 
 // Returns none unless the tiles form a rectangle, and each has a different worker.
 pub fn Grid.of(take tiles: List<List<Int>>) -> Grid? {
+  claim (result is not none) == (is_rectangle(old tiles) and has_no_repeats(old tiles))
   claim if result is some(grid) { grid.tiles == old tiles }
 
   columns = (try tiles.first()).size
@@ -33,7 +38,21 @@ pub fn Grid.of(take tiles: List<List<Int>>) -> Grid? {
 
   var places = Map<Int, (Int, Int)>()
   for row, workers in tiles {
-    for column, worker in workers { places[worker] = (row, column) }
+    invariant if has_no_repeats(tiles) {
+      every i in 0..row {
+        every j, worker in tiles[i] { places.get(worker) == (i, j) }
+      }
+    }
+
+    for column, worker in workers {
+      invariant if has_no_repeats(tiles) {
+        (every j in 0..column { places.get(workers[j]) == (row, j) }) and every i in 0..row {
+          every j, other in tiles[i] { places.get(other) == (i, j) }
+        }
+      }
+
+      places[worker] = (row, column)
+    }
   }
 
   // A worker that appears twice is only remembered at its last place.

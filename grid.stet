@@ -38,12 +38,6 @@ pub fn Grid.of(take tiles: List<List<Int>>) -> Grid? {
 
   var places = Map<Int, (Int, Int)>()
   for row, workers in tiles {
-    invariant if has_no_repeats(tiles) {
-      every i in 0..row {
-        every j, worker in tiles[i] { places.get(worker) == (i, j) }
-      }
-    }
-
     for column, worker in workers {
       invariant if has_no_repeats(tiles) {
         (every j in 0..column { places.get(workers[j]) == (row, j) }) and every i in 0..row {

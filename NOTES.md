@@ -5,6 +5,7 @@
 - **Who sets the heaviness threshold?** The spec doesn't list it among the inputs. The package works one out, and the caller may give another.
 - **Is it the key or its records that are reported as unmatched?** Both are offered, and both hold even if the counts were wrong.
 - **Must rules 4 and 5 be exact with several senders?** Senders don't coordinate, so they can't be. They're exact for sender 0 alone. Otherwise a tile can be off by a record on each side for each sender, and where a tile has few records for each sender, that can leave a worker busier than plain hashing would. A key of 1,000 by 1,000, split at random among 1,000 senders, put the busiest of 1,000 workers at 1.7 times the predicted peak.
+- **How far over the best possible load counts as swamped?** The planner has one limit for every key's tiles, so it can't cut just one of several equal keys. With 101 keys of 1,000 by 1,000, 100 workers and a copy cost of 1,000, the peak is 6.0 million, where cutting one key 10 by 10 would give 3.2 million. That's taken to be acceptable, since none of those keys is unusually common. The alternative is a second pass that cuts only the busiest worker's keys.
 - **Is there a largest number of workers?** The spec gives none, so none is refused for being too large. Memory is the limit, as README.md says.
 
 ## Rules that must always hold

@@ -49,8 +49,8 @@ The proofs are about calls that return. They assume that memory doesn't run out,
 
 **Unmatched keys**
 - If the three steps above are followed, each key that's on only one side is reported exactly once, and so is each of its records. No other key or record is reported. That holds for any routing, any records and any number of senders, so wrong counts can't break it.
-- That proof takes the senders one after another. But a Receiver's answers are also proved to depend only on which keys and summaries it was given, and not on their order or on repeats. It refuses to answer exactly when a summary is missing.
-- The proofs stop at the network. It's up to you to deliver every record, and to give each sender a different number.
+- That proof takes the senders one after another. But the keys in a Receiver's answers are also proved to depend only on which keys and summaries it was given, and not on their order or on repeats. The order in which it lists them does depend on the order of arrival. It refuses to answer exactly when a summary is missing.
+- The proofs stop at the network. It's up to you to deliver every record, to give each sender a different number, and to give every Router and Receiver the same routing. Nothing checks that a summary came from the same routing or join.
 
 **The forecast,** if the counts are exact
 - When sender 0 sends everything, each worker gets exactly the predicted records, pairs and load.
@@ -59,7 +59,7 @@ The proofs are about calls that return. They assume that memory doesn't run out,
 - When sender 0 sends everything, no worker's load is above that. This is checked on every call: the planner compares the two forecasts, and keeps plain hashing if it's as good. With several senders, the small errors above can put a worker over it.
 
 ## What's only tested
-- Balance, including that a heavy key is cut at all. The search is greedy, and needn't find the best plan. On the small joins tried, it's within a quarter of an exhaustive search, and on Zipf-distributed keys within 5% of an even share, with several seeds. Where the search stops, and how few copies a grid makes, are only tested too.
+- Balance, including that a heavy key is cut at all. The search is greedy, and needn't find the best plan. On the small joins tried, it's within a quarter of an exhaustive search, and on Zipf-distributed keys within 5% of an even share, with several seeds. Other joins can be further off. If copying is dear and there are slightly more equal keys than workers, the peak can be nearly twice the best. If every key is just under the default threshold, hashing can put the busiest of 1,000 workers 40% over an even share. Where the search stops, and how few copies a grid makes, are only tested too.
 - That senders with equal shares of a key put a tile off by at most 3 records on each side. It's tried on generated joins with up to 120 senders and workers, and on an example with 1,000 workers.
 - That planning doesn't panic, so long as the workers fit in memory. It's tried on generated counts and settings with up to 20 workers, and on examples with up to 10,000.
 - That the order of counting doesn't change the plan.

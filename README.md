@@ -27,7 +27,7 @@ fn main() {
 
 - **Counts** may be estimates, or cover only the commonest keys. Wrong counts spoil the balance and the forecast, but not the join. Scale a sample's counts up to the whole. A key is any bytes or text.
 - **Load** is measured in pairs. A worker's load is 1 for each pair that it finds, and 1 + `copy_cost` for each record that it's sent. The planner looks for the lowest load on the busiest worker.
-- **A key is heavy** if its own load reaches `heavy_threshold`, which by default is 1/64 of an even share of the join. A heavy key is only cut if that helps. A lower threshold evens out more of the hash's bad luck, and makes a larger plan. `seed` changes the hash, which isn't meant to withstand an attacker.
+- **A key is heavy** if its own load reaches `heavy_threshold`, which by default is 1/64 of an even share of the join. Heavy keys are only cut if the plan then beats plain hashing. A lower threshold evens out more of the hash's bad luck, and makes a larger plan. `seed` changes the hash, which isn't meant to withstand an attacker.
 - **`plan.forecast`** has each worker's records, pairs and load, and the number of extra copies on each side. With exact counts it's exact for sender 0 alone. Otherwise a tile can be off by a record on each side for each sender, though the copies are still exact. Senders start dealing at rows and columns that are far apart, so if they have equal shares of a key, a tile is only off by a few records.
 - **The number of workers is limited by memory.** Planning takes about 70 bytes for each worker, and more for each tile. Sharing one key among a million workers takes about 75 MB and 1.4 s, and among ten million 700 MB and 14 s. A number that's too large, such as 1,000,000,000,000, isn't refused: the program runs out of memory. So put a limit on a number of workers that comes from outside.
 - **On several machines,** send each one `json.encode(plan.routing)`, and give each sender its own Router, numbered from 0. To route with no state, call `routing.route(side, key, turn)`, where `turn` is a random number or the record's position among those with its key and side.
@@ -56,11 +56,11 @@ The proofs are about calls that return. They assume that memory doesn't run out,
 - When sender 0 sends everything, each worker gets exactly the predicted records, pairs and load.
 - With several senders, the number of a key's records that a worker gets on each side is off by at most the number of senders. The predicted copies are exact for any senders.
 - `peak_load_if_hashed` is the load that the busiest worker would really have if every key were hashed.
-- When sender 0 sends everything, no worker's load is above that. This is checked on every call: the planner compares the two forecasts, and keeps plain hashing if it's as good. With several senders, the small errors above can put a worker over it.
+- When sender 0 sends everything, no worker's load is above that. This is checked on every call: the planner compares the two forecasts, and keeps plain hashing if it's as good. With several senders, the errors above can put a worker over it.
 
 ## What's only tested
 - Balance, including that a heavy key is cut at all. The search is greedy, and needn't find the best plan. On the small joins tried, it's within a quarter of an exhaustive search, and on Zipf-distributed keys within 5% of an even share, with several seeds. Other joins can be further off. If copying is dear and there are slightly more equal keys than workers, the peak can be nearly twice the best. If every key is just under the default threshold, hashing can put the busiest of 1,000 workers 40% over an even share. Where the search stops, and how few copies a grid makes, are only tested too.
-- That senders with equal shares of a key put a tile off by at most 3 records on each side. It's tried on generated joins with up to 120 senders and workers, and on an example with 1,000 workers.
+- That senders with equal shares of a key put a tile off by at most 3 records on each side. It's tried on generated joins with up to 120 senders and workers, and on an example with 1,000 workers. The error grows slowly beyond that, to about 4 with 10,000 rows.
 - That planning doesn't panic, so long as the workers fit in memory. It's tried on generated counts and settings with up to 20 workers, and on examples with up to 10,000.
 - That the order of counting doesn't change the plan.
 - That routings and summaries keep their JSON form and read back the same, and that the hash agrees with the reference implementation of XXH64.

@@ -43,6 +43,13 @@ test "settings that make no sense are refused" {
   expect plan(counts_of([("a", 1 << 62, 0), ("b", 0, 1 << 62)]), 1, 0) fails :too_much_work
 }
 
+test "more than a million workers are refused, whatever the counts and the other settings" {
+  workers = each(1_000_001, 1_000_000_000_000, Int.max_value())
+  expect plan(counts_of([("hot", 1000, 1000)]), workers, -1) fails _
+  expect plan(Counts.new(), workers, 1) fails _
+  expect plan(counts_of([("hot", 1000, 1000)]), workers, 1) fails _
+}
+
 test "any join whose load fits in an Int is planned" (
   rows: List<(Count, Count)>,
   workers: Workers,

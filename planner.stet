@@ -12,6 +12,9 @@ import ./work { CopyCost, checked_load, exact_load, load }
 // are smaller than that, and there can be at most this many heavy keys for each worker.
 const heavy_keys_per_worker = 64
 
+// Planning takes memory for each worker, and running out would stop the caller's whole program.
+const max_workers = 1_000_000
+
 pub data Plan {
   routing: Routing,
   forecast: Forecast,
@@ -23,7 +26,12 @@ pub data Plan {
   peak_load_if_hashed: Int,
 }
 
-pub type PlanError = no_workers | negative_copy_cost | negative_threshold | too_much_work
+pub type PlanError =
+  | no_workers
+  | negative_copy_cost
+  | negative_threshold
+  | too_much_work
+  | too_many_workers
 
 pub PlanError is Shown {
   fn text(self) -> Text {
@@ -32,6 +40,7 @@ pub PlanError is Shown {
       :negative_copy_cost => "the cost of copying a record can't be negative"
       :negative_threshold => "the heaviness threshold can't be negative"
       :too_much_work => "the join's total load doesn't fit in an Int"
+      :too_many_workers => "a join can have at most {max_workers.with_commas()} workers"
     }
   }
 }

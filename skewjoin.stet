@@ -50,7 +50,8 @@ pub fn plan(
   spec total = key_counts.tallies.values().sum(records => exact_load(records, copy_cost))
   spec has_bad_setting = workers < 1 or copy_cost < 0 or (heavy_threshold else 0) < 0
 
-  claim fails == (has_bad_setting or total > Int.max_value())
+  claim fails == (workers > 1_000_000 or has_bad_setting or total > Int.max_value())
+  claim (fails :too_many_workers) == (workers > 1_000_000)
   claim if succeeds {
     result.routing.workers == workers and result.routing.seed == seed
   }

@@ -29,7 +29,7 @@ fn main() {
 - **Load** is measured in pairs. A worker's load is 1 for each pair that it finds, and 1 + `copy_cost` for each record that it's sent. The planner looks for the lowest load on the busiest worker.
 - **A key is heavy** if its own load reaches `heavy_threshold`, which by default is 1/64 of an even share of the join. Heavy keys are only cut if the plan then beats plain hashing. A lower threshold evens out more of the hash's bad luck, and makes a larger plan. `seed` changes the hash, which isn't meant to withstand an attacker.
 - **`plan.forecast`** has each worker's records, pairs and load, and the number of extra copies on each side. With exact counts it's exact for sender 0 alone. Otherwise a tile can be off by a record on each side for each sender, though the copies are still exact. Senders start dealing at rows and columns that are far apart, so if they have equal shares of a key, a tile is only off by a few records.
-- **The number of workers is limited by memory.** Planning takes about 70 bytes for each worker, and more for each tile. Sharing one key among a million workers takes about 75 MB and 1.4 s, and among ten million 700 MB and 14 s. A number that's too large, such as 1,000,000,000,000, isn't refused: the program runs out of memory. So put a limit on a number of workers that comes from outside.
+- **There can be 1 to 1,000,000 workers.** More are refused with `:too_many_workers`, whose message gives the limit. Planning takes about 70 bytes for each worker, and more for each tile. Sharing one key among a million workers takes about 75 MB and 1.4 s.
 - **On several machines,** send each one `json.encode(plan.routing)`, and give each sender its own Router, numbered from 0. To route with no state, call `routing.route(side, key, turn)`, where `turn` is a random number or the record's position among those with its key and side.
 
 ## Unmatched keys
@@ -45,7 +45,7 @@ The proofs are about calls that return. They assume that memory doesn't run out,
 - Any left record and right record with the same key have exactly one worker in common, whatever the counts were. Each record goes to at least one worker, only to workers that exist, and to none twice. That holds for every Routing, since each is checked as it's planned or read, and for every Router that uses it.
 - A key that's below the threshold, or missing from the counts, is never copied. The default threshold is 1/64 of an even share, rounded up, and at least 1.
 - A key that has no grid goes to the XXH64 hash of the whole key, with the caller's seed, modulo the number of workers.
-- Planning is refused exactly when there are no workers, a setting is negative, or the join's total load doesn't fit in an Int. It isn't refused for having more workers than fit in memory.
+- Planning is refused exactly when there are no workers or more than 1,000,000, a setting is negative, or the join's total load doesn't fit in an Int. The refusal is for too many workers exactly when there are more than 1,000,000.
 
 **Unmatched keys**
 - If the three steps above are followed, each key that's on only one side is reported exactly once, and so is each of its records. No other key or record is reported. That holds for any routing, any records and any number of senders, so wrong counts can't break it.
@@ -61,7 +61,7 @@ The proofs are about calls that return. They assume that memory doesn't run out,
 ## What's only tested
 - Balance, including that a heavy key is cut at all. The search is greedy, and needn't find the best plan. On the small joins tried, it's within a quarter of an exhaustive search, and on Zipf-distributed keys within 5% of an even share, with several seeds. Other joins can be further off. If copying is dear and there are slightly more equal keys than workers, the peak can be nearly twice the best. If every key is just under the default threshold, hashing can put the busiest of 1,000 workers 40% over an even share. Where the search stops, and how few copies a grid makes, are only tested too.
 - That senders with equal shares of a key put a tile off by at most 3 records on each side. It's tried on generated joins with up to 120 senders and workers, and on an example with 1,000 workers. The error grows slowly beyond that, to about 4 with 10,000 rows.
-- That planning doesn't panic, so long as the workers fit in memory. It's tried on generated counts and settings with up to 20 workers, and on examples with up to 10,000.
+- That planning doesn't panic or run out of memory. It's tried on generated counts and settings with up to 20 workers, and on examples with up to 1,000,000.
 - That the order of counting doesn't change the plan.
 - That routings and summaries keep their JSON form and read back the same, and that the hash agrees with the reference implementation of XXH64.
 

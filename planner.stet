@@ -48,6 +48,7 @@ pub PlanError is Shown {
 pub fn plan(counts: Counts, workers: Int, copy_cost: Int, heavy_threshold: Int?, seed: u64) -> Plan
     fails PlanError {
   if workers < 1 { fail :no_workers }
+  if workers > max_workers { fail :too_many_workers }
   if copy_cost < 0 { fail :negative_copy_cost }
   if heavy_threshold is some(given) and given < 0 { fail :negative_threshold }
 

@@ -34,7 +34,7 @@ pub type Receiver = receiver.Receiver
 pub type UnknownSender = receiver.UnknownSender
 pub type SendersUnfinished = receiver.SendersUnfinished
 
-// Plans a join of the counted records on `workers` workers.
+// Plans a join of the counted records on `workers` workers, of which there can be 1 to 1,000,000.
 //
 // Load is measured in pairs. A worker's load is 1 for each pair that it finds, and 1 + `copy_cost`
 // for each record that's sent to it. A key is heavy if its own load, uncut, is `heavy_threshold` or

@@ -45,10 +45,14 @@ test "settings that make no sense are refused" {
 
 test "more than a million workers are refused, whatever the counts and the other settings" {
   workers = each(1_000_001, 1_000_000_000_000, Int.max_value())
-  expect plan(counts_of([("hot", 1000, 1000)]), workers, -1) fails _
-  expect plan(Counts.new(), workers, 1) fails _
-  expect plan(counts_of([("hot", 1000, 1000)]), workers, 1) fails _
+  key_counts = counts_of([("hot", 1000, 1000)])
+  expect plan(key_counts, workers, each(1, -1)) fails :too_many_workers
+  expect plan(Counts.new(), workers, 1) fails :too_many_workers
+  expect plan(key_counts, workers, 1, heavy_threshold: -1) fails :too_many_workers
+  expect plan(counts_of([("a", 1 << 32, 1 << 31)]), workers, 0) fails :too_many_workers
 }
+
+expect "{PlanError.too_many_workers}" == "a join can have at most 1,000,000 workers"
 
 test "any join whose load fits in an Int is planned" (
   rows: List<(Count, Count)>,

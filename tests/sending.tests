@@ -49,6 +49,11 @@ test "a routing from another machine routes by its seed and its grids" {
   expect json.encode(routing) == text
 }
 
+test "a routing that's read may have more workers than can be planned for" {
+  routing = json.decode<Routing>(`{"workers":1000000000000,"seed":0,"grids":[]}`)
+  expect routing.route(:left, "a", 0) == [Int(u64(0xd24e_c4f1_a98c_6e5b) % 1_000_000_000_000)]
+}
+
 test "a routing that would lose or repeat pairs is refused" {
   text = each(
     `{"workers":0,"seed":0,"grids":[]}`,

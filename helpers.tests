@@ -15,6 +15,17 @@ pub fn counts_of(rows: [(Str, Int, Int)]) -> Counts {
   counts
 }
 
+// Returns the counts of keys "k0", "k1" and so on, which all have the same records.
+pub fn alike_counts(keys: Int, left: Int, right: Int) -> Counts {
+  var counts = Counts.new()
+  for number in 0..keys {
+    counts.add(:left, "k{number}", left)
+    counts.add(:right, "k{number}", right)
+  }
+
+  counts
+}
+
 pub fn numbered_counts(rows: [(KeyNumber, u8, u8)]) -> Counts {
   var counts = Counts.new()
   for (number, left, right) in rows {

@@ -107,6 +107,26 @@ test "with exact counts and one sender, the forecast is what happens" (
     == made.peak_load_if_hashed
 }
 
+test "when a key that's left over is cut, every pair meets once and the loads are as forecast" {
+  var records = List<Record>()
+  for number in 0..9 {
+    for side in Side.all {
+      for _ in 0..100 {
+        records.push(Record { id: records.size, side, key: "key {number}" })
+      }
+    }
+  }
+
+  made = plan(exact_counts(records), 8, 100)
+  inboxes = shuffle(made.routing, records, 1).inboxes
+  pairs = inboxes.flat_map(inbox => nested_loop_join(inbox))
+  expect pairs.size == 90_000 and pairs.sorted() == nested_loop_join(records)
+
+  loads = inboxes.map(inbox => nested_loop_join(inbox).size + inbox.size * 101)
+  expect loads == made.forecast.workers.map(worker => worker.load)
+  expect loads.all(load => load <= 40_976)
+}
+
 test "each sender deals each side of each key in rotation, from its own starting place" {
   routing = plan(counts_of([("a", 900, 900), ("b", 900, 900)]), 12, 1).routing
 

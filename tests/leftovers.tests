@@ -1,5 +1,6 @@
 // When keys of about one size don't go evenly round the workers, those left over are shared out.
 
+import random
 import skewjoin { Counts, Side, Tally, plan }
 import ../helpers { alike_counts }
 
@@ -40,4 +41,84 @@ test "a key that's left over is shared out beside light keys, which aren't copie
 test "nothing is copied if no key is left over" {
   forecast = plan(alike_counts(100, 1000, 1000), 100, 1000).forecast
   expect forecast.peak_load() == 3_002_000 and forecast.copies == Tally {}
+}
+
+// The slow model. Every worker takes the same number of whole keys. Each key that's left over is
+// cut into the grid with the lightest largest tile that fits an equal group of the workers.
+fn plain_peak(keys: Int, left: Int, right: Int, workers: Int, copy_cost: Int) -> Int {
+  whole_keys = keys / workers * load_of(left, right, copy_cost)
+  if keys % workers == 0 { return whole_keys }
+
+  group = workers / (keys % workers)
+  var lightest = Int.max_value()
+  for rows in 1..=group {
+    for columns in 1..=group / rows {
+      lightest = min(lightest, load_of(left.ceil_div(rows), right.ceil_div(columns), copy_cost))
+    }
+  }
+
+  whole_keys + lightest
+}
+
+fn load_of(left: Int, right: Int, copy_cost: Int) -> Int {
+  left * right + (left + right) * (1 + copy_cost)
+}
+
+test plain_peak {
+  101, 1000, 1000, 100, 1000 => 3_212_200
+  101, 1000, 1000, 100, 100  => 1_232_200
+  201, 1000, 1000, 100, 1000 => 6_214_200
+  9, 100, 100, 8, 100        => 39_025
+}
+
+type Workers = Int where 1 <= it <= 60
+type Keys = Int where 0 <= it <= 200
+
+test "with heavy keys that are alike, the peak is at most 5% above the plain plan's" (
+  keys: Keys,
+  left: u16,
+  right: u16,
+  workers: Workers,
+  copy_cost: u32,
+  seed: u64,
+) {
+  made = plan(alike_counts(keys, left, right), workers, copy_cost, heavy_threshold: 0, seed: seed)
+  expect made.forecast.peak_load() * 100 <= plain_peak(keys, left, right, workers, copy_cost) * 105
+}
+
+test "that holds for any number left over, even if the keys are tiny, lopsided or one-sided" {
+  (left, right) = each((1, 1), (3, 2), (1, 50), (0, 7), (7, 0), (100, 100), (5000, 30))
+  copy_cost = each(0, 30, 10_000)
+  for workers in [1, 2, 3, 7, 12] {
+    for keys in 0..=3 * workers {
+      peak = plan(alike_counts(keys, left, right), workers, copy_cost).forecast.peak_load()
+      expect peak * 100 <= plain_peak(keys, left, right, workers, copy_cost) * 105
+    }
+  }
+}
+
+// The plain plan would work for these too, if each heavy key were treated as one of full size.
+test "smaller keys do no worse than the plain plan, and light keys add only their own peak" (
+  keys: Keys,
+  light_keys: u8,
+  workers: Workers,
+  copy_cost: u16,
+  spread: u8,
+  seed: u64,
+) {
+  var rng = random.new(seed), counts = Counts.new()
+  for number in 0..light_keys {
+    for side in Side.all { counts.add(side, "u{number}", rng.below(100)) }
+  }
+
+  light_peak = plan(counts, workers, copy_cost, seed: seed).peak_load_if_hashed
+  for number in 0..keys {
+    for side in Side.all {
+      counts.add(side, "k{number}", 1000 - rng.below(Int(spread) + 1))
+    }
+  }
+
+  made = plan(counts, workers, copy_cost, load_of(100, 100, copy_cost), seed)
+  expect made.forecast.peak_load() * 100
+    <= (plain_peak(keys, 1000, 1000, workers, copy_cost) + light_peak) * 105
 }

@@ -1,7 +1,7 @@
 // Gives each tile to a worker.
 
 import ./counts { Tally }
-import ./tiling { largest_tile_load }
+import ./tiling { fewest_tiles, largest_tile_load }
 import ./work { CopyCost, Shape, load }
 
 // A heavy key's records, and how they're to be cut.
@@ -23,16 +23,69 @@ fn is_less_busy(a: Worker, b: Worker) -> Bool { (a.load, a.number) < (b.load, b.
 pub fn place(cuts: [Cut], start_loads: [Int], copy_cost: CopyCost) -> Placement {
   require cuts.all(cut => cut.shape.columns <= start_loads.size / cut.shape.rows)
 
-  workers = List.filled_by(start_loads.size, number => Worker { load: start_loads[number], number })
-  var waiting = Heap.of(workers, is_less_busy)
-
+  var waiting = queue_workers(start_loads)
   var order = List.filled_by(cuts.size, at => at)
   order.sort_by_int(at => -largest_tile_load(cuts[at].shape, cuts[at].records, copy_cost))
 
   var tiles = List.filled(cuts.size, List<List<Int>>())
   for at in order { tiles[at] = place_cut(cuts[at], edit waiting, copy_cost) }
 
-  Placement { tiles, peak_load: waiting.unordered().map(worker => worker.load).max() else 0 }
+  Placement { tiles, peak_load: peak_load(waiting) }
+}
+
+// Cuts each key only as far as it must be to keep every worker within `ceiling`. The largest keys
+// go first, so they stay whole while there's room, and those that are left over are cut to fill the
+// gaps. Returns none if one of them doesn't fit however it's cut.
+pub fn place_within(
+  ceiling: Int,
+  heavy: [Tally],
+  start_loads: [Int],
+  copy_cost: CopyCost,
+) -> Placement? {
+  require start_loads.size >= 1, start_loads.all(start_load => start_load <= ceiling)
+
+  var waiting = queue_workers(start_loads)
+  var order = List.filled_by(heavy.size, at => at)
+  order.sort_by_int(at => -load(heavy[at], copy_cost))
+
+  var tiles = List.filled(heavy.size, List<List<Int>>())
+  for at in order {
+    shape = try shape_within(ceiling, heavy[at], edit waiting, copy_cost)
+    tiles[at] = place_cut(Cut { records: heavy[at], shape }, edit waiting, copy_cost)
+  }
+
+  Placement { tiles, peak_load: peak_load(waiting) }
+}
+
+// Returns the shape that fits on the fewest of the least busy workers, which leaves the most for
+// the keys to come. The heap ends up with the same workers as it began with.
+fn shape_within(
+  ceiling: Int,
+  records: Tally,
+  edit waiting: Heap<Worker>,
+  copy_cost: CopyCost,
+) -> Shape? {
+  var least_busy = List<Worker>(), shape: Shape? = none
+  while shape is none and not waiting.is_empty() {
+    // Each try has twice the workers of the last, so a key with few tiles only looks at a few.
+    for _ in 0..max(least_busy.size, 1) { least_busy.push(waiting.pop(is_less_busy) else break) }
+    shape = fewest_tiles(records, least_busy.map(worker => ceiling - worker.load), copy_cost)
+  }
+
+  for worker in least_busy { waiting.push(worker, is_less_busy) }
+
+  shape
+}
+
+fn queue_workers(loads: [Int]) -> Heap<Worker> {
+  Heap.of(
+    List.filled_by(loads.size, number => Worker { load: loads[number], number }),
+    is_less_busy,
+  )
+}
+
+fn peak_load(workers: Heap<Worker>) -> Int {
+  workers.unordered().map(worker => worker.load).max() else 0
 }
 
 fn place_cut(cut: Cut, edit waiting: Heap<Worker>, copy_cost: CopyCost) -> List<List<Int>> {

@@ -45,3 +45,36 @@ test "workers end up no further apart than the largest tile, or than they began"
 }
 
 fn gap(loads: [Int]) -> Int { (loads.max() else 0) - (loads.min() else 0) }
+
+test "within a ceiling, the largest keys stay whole, and the last is cut no more than it must be" {
+  heavy = [Tally { left: 12 }, Tally { left: 20 }, Tally { left: 21 }, Tally { left: 22 }]
+  expect place_within(32, heavy, [0, 0, 0], 0)?.tiles == [[[2]], [[2]], [[1]], [[0]]]
+  expect place_within(31, heavy, [0, 0, 0], 0)?.tiles == [[[2], [1]], [[2]], [[1]], [[0]]]
+  expect place_within(26, heavy, [0, 0, 0], 0)?.tiles == [[[2], [1], [0]], [[2]], [[1]], [[0]]]
+  expect place_within(24, heavy, [0, 0, 0], 0) is none
+}
+
+test "a placement within a ceiling puts no worker over it, and gives its true peak" (
+  keys: List<(u8, u8)>,
+  start: [u8; 9],
+  copy_cost: u8,
+  extra_percent: u8,
+) {
+  heavy = keys.map(((left, right)) => Tally { left, right })
+  var loads = start.map(start_load => Int(start_load))
+  even_share = heavy.sum(records => load(records, copy_cost)) / 9
+  ceiling = (loads.max() else 0) + even_share * (100 + Int(extra_percent)) / 100
+  placement = place_within(ceiling, heavy, loads, copy_cost) else return
+
+  for at, records in heavy {
+    grid = Grid.of(placement.tiles[at]) else panic("a key's tiles are on different workers")
+    shape = Shape { rows: grid.rows(), columns: grid.columns() }
+    for row, workers in grid.tiles {
+      for column, worker in workers {
+        loads[worker] += load(shape.tile(records, row, column), copy_cost)
+      }
+    }
+  }
+
+  expect loads.max() == placement.peak_load and placement.peak_load <= ceiling
+}

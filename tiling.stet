@@ -18,6 +18,25 @@ pub fn choose_shape(
   cheapest_shape(records, lowest, workers, copy_cost) else panic("the lowest limit can be met")
 }
 
+// `rooms` is how much more load each worker can take, most first. Returns the shape with the fewest
+// tiles that each fit on a different worker, and of those, the one that copies the fewest records.
+pub fn fewest_tiles(records: Tally, rooms: [Int], copy_cost: CopyCost) -> Shape? {
+  require rooms.size >= 1
+
+  var fitting = List<Shape>()
+  for rows in 1..=most_rows(records, rooms.size) {
+    for columns in 1..=min(rooms.size / rows, max(records.right, 1)) {
+      shape = Shape { rows, columns }
+      if largest_tile_load(shape, records, copy_cost) <= rooms[rows * columns - 1] {
+        fitting.push(shape)
+        break
+      }
+    }
+  }
+
+  fitting.min_by(shape => (shape.rows * shape.columns, copy_count(shape, records)))
+}
+
 pub fn largest_tile_load(shape: Shape, records: Tally, copy_cost: CopyCost) -> Int {
   load(shape.tile(records, 0, 0), copy_cost)
 }

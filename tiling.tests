@@ -39,3 +39,27 @@ test "no other shape meets the limit with fewer copies" (
   expect ranks.get((shape.rows, shape.columns)) == ranks.values().min()
   expect shape.rows <= max(left, 1) and shape.columns <= max(right, 1)
 }
+
+test "no other shape fits the workers' room with fewer tiles, or with as few and fewer copies" (
+  left: Few,
+  right: Few,
+  first_room: u8,
+  more_rooms: List<u8>,
+  copy_cost: Few,
+) {
+  rooms = (more_rooms.first_items(40) + [first_room]).map(room => Int(room) * 4).sorted().reversed()
+
+  var ranks = Map<(Int, Int), (Int, Int)>()
+  for rows in 1..=rooms.size {
+    for columns in 1..=rooms.size / rows {
+      (height, width) = (left.ceil_div(rows), right.ceil_div(columns))
+      tile_load = height * width + (height + width) * (1 + copy_cost)
+      if rooms.count(room => room >= tile_load) >= rows * columns {
+        ranks[(rows, columns)] = (rows * columns, left * (columns - 1) + right * (rows - 1))
+      }
+    }
+  }
+
+  chosen = fewest_tiles(Tally { left, right }, rooms, copy_cost)
+  expect chosen.map(shape => ranks[(shape.rows, shape.columns)]) == ranks.values().min()
+}

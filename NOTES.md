@@ -5,7 +5,6 @@
 - **Who sets the heaviness threshold?** The spec doesn't list it among the inputs. The package works one out, and the caller may give another.
 - **Is it the key or its records that are reported as unmatched?** Both are offered, and both hold even if the counts were wrong.
 - **Must rules 4 and 5 be exact with several senders?** Senders don't coordinate, so they can't be. They're exact for sender 0 alone. Otherwise a tile can be off by a record on each side for each sender, and where a tile has few records for each sender, that can leave a worker busier than plain hashing would. A key of 1,000 by 1,000, split at random among 1,000 senders, put the busiest of 1,000 workers at 1.7 times the predicted peak.
-- **How far over the best possible load counts as swamped?** The planner has one limit for every key's tiles, so it can't cut just one of several equal keys. With 101 keys of 1,000 by 1,000, 100 workers and a copy cost of 1,000, the peak is 6.0 million, where cutting one key 10 by 10 would give 3.2 million. That's taken to be acceptable, since none of those keys is unusually common. The alternative is a second pass that cuts only the busiest worker's keys.
 
 ## Rules that must always hold
 1. Every left record meets every right record with the same key at exactly one worker, even if the key is missing from the counts or they're wrong.
@@ -15,12 +14,14 @@
 5. If the counts are right, the predicted loads and copies are what really happens.
 6. Every machine routes alike: the same counts and settings give the same plan, and a routing that's sent as JSON routes as the original does.
 7. A number of workers is either planned for or refused, and those from 1 to 1,000,000 are never refused for being too many.
+8. When all keys are heavy and have the same counts, the busiest worker's load is at most 5% above the plain plan's. In the plain plan, every worker takes the same number of whole keys, as many as will go round. Each key that's left over gets its own group of workers, all groups the same size and as large as they can be, and is cut into the grid with the lightest largest tile that fits its group.
 
 ## Other rules
 - Counts that are added for the same key and side are summed. A negative count, or a sum that doesn't fit in an Int, is refused and changes nothing.
 - More than 1,000,000 workers are refused as too many, whatever else is wrong with the counts or the settings. That limit is only on planning, so a routing that's read from JSON may have more.
 - A heavy key has at most one tile on each worker, and no more rows or columns than it has counted records on that side, though always at least one.
 - A heavy key that isn't cut has a grid of one tile, so that it can be put on a quiet worker. But if plain hashing has as low a peak, no key has a grid.
+- Keys that are left over are shared out even if the heavy keys are only nearly alike, or have light ones beside them. That's only done if it lowers the peak, so no join's peak is higher than with one limit for every key's tiles.
 - The planner stops cutting finer once the busiest worker is within 1% of the average load, or of the most that hashed keys put on one worker.
 - Sender 0 starts dealing a key's records at its first row and column. The other senders' starts are spread evenly, and no row or column is a start twice until each has been one.
 - A summary that arrives twice does no harm, and one from a sender that the Receiver doesn't expect is refused.

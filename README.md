@@ -26,7 +26,7 @@ fn main() {
 ```
 
 - **Counts** may be estimates, or cover only the commonest keys. Wrong counts spoil the balance and the forecast, but not the join. Scale a sample's counts up to the whole. A key is any bytes or text.
-- **Load** is measured in pairs. A worker's load is 1 for each pair that it finds, and 1 + `copy_cost` for each record that it's sent. The planner looks for the lowest load on the busiest worker.
+- **Load** is measured in pairs. A worker's load is 1 for each pair that it finds, and 1 + `copy_cost` for each record that it's sent. The planner looks for the lowest load on the busiest worker. If keys of about one size don't go evenly round the workers, it can keep most of them whole and cut just those that are left over.
 - **A key is heavy** if its own load reaches `heavy_threshold`, which by default is 1/64 of an even share of the join. Heavy keys are only cut if the plan then beats plain hashing. A lower threshold evens out more of the hash's bad luck, and makes a larger plan. `seed` changes the hash, which isn't meant to withstand an attacker.
 - **`plan.forecast`** has each worker's records, pairs and load, and the number of extra copies on each side. With exact counts it's exact for sender 0 alone. Otherwise a tile can be off by a record on each side for each sender, though the copies are still exact. Senders start dealing at rows and columns that are far apart, so if they have equal shares of a key, a tile is only off by a few records.
 - **There can be 1 to 1,000,000 workers.** More are refused with `:too_many_workers`, whose message gives the limit. Planning takes about 70 bytes for each worker, and more for each tile. Sharing one key among a million workers takes about 75 MB and 1.4 s.
@@ -59,7 +59,9 @@ The proofs are about calls that return. They assume that memory doesn't run out,
 - When sender 0 sends everything, no worker's load is above that. This is checked on every call: the planner compares the two forecasts, and keeps plain hashing if it's as good. With several senders, the errors above can put a worker over it.
 
 ## What's only tested
-- Balance, including that a heavy key is cut at all. The search is greedy, and needn't find the best plan. On the small joins tried, it's within a quarter of an exhaustive search, and on Zipf-distributed keys within 5% of an even share, with several seeds. Other joins can be further off. If copying is dear and there are slightly more equal keys than workers, the peak can be nearly twice the best. If every key is just under the default threshold, hashing can put the busiest of 1,000 workers 40% over an even share. Where the search stops, and how few copies a grid makes, are only tested too.
+- Balance, including that a heavy key is cut at all. The search is greedy, and needn't find the best plan. On the small joins tried, it's within a quarter of an exhaustive search, and on Zipf-distributed keys within 5% of an even share, with several seeds. Other joins can be further off. If every key is just under the default threshold, hashing can put the busiest of 1,000 workers 40% over an even share. Where the search stops, and how few copies a grid makes, are only tested too.
+- That when all keys are heavy and alike, the peak is at most 5% above the plain plan's, which NOTES.md describes. It's compared with a slow model on generated joins of up to 200 keys and 60 workers, and so are keys that are only nearly alike and have light ones beside them.
+- That sharing out leftover keys never raises the forecast's peak. The planner checks its own figures for that on every call, and tests compare them with the tiles that it placed, and with peaks recorded from the version before.
 - That senders with equal shares of a key put a tile off by at most 3 records on each side. It's tried on generated joins with up to 120 senders and workers, and on an example with 1,000 workers. The error grows slowly beyond that, to about 4 with 10,000 rows.
 - That planning doesn't panic or run out of memory. It's tried on generated counts and settings with up to 20 workers, and on examples with up to 1,000,000.
 - That the order of counting doesn't change the plan.

@@ -1,8 +1,10 @@
 // Decides how finely to cut the heavy keys. Small tiles pack evenly but need more copies, and
-// copies add to the load, so it tries a series of limits on a tile's load and keeps the best.
+// copies add to the load. It first tries a series of limits on a tile's load, which cut all keys of
+// one size alike. Then it tries to beat the best of those by cutting only the keys that are left
+// over.
 
-import ./counts { Tally }
-import ./placement { Cut, Placement, place }
+import ./counts { Count, Tally }
+import ./placement { Cut, Placement, place, place_within }
 import ./routing { WorkerCount }
 import ./tiling { choose_shape, copy_count }
 import ./work { CopyCost, load }
@@ -17,22 +19,58 @@ pub fn balance(heavy: [Tally], hashed_loads: [Int], copy_cost: CopyCost) -> Plac
   require hashed_loads.size >= 1
 
   job = Job { heavy, hashed_loads, workers: hashed_loads.size, copy_cost }
-  even_limit = job.even_limit()
+  job.cut_leftovers(job.cut_evenly())
+}
+
+// Returns the best placement that has one limit for every key's tiles.
+fn Job.cut_evenly(self) -> Placement {
+  even_limit = @even_limit()
 
   // Tiles somewhat over the average load can be the best there is, if there are few workers.
   var limit = even_limit + min(even_limit / 2, Int.max_value() - even_limit)
-  var cuts = job.cut(limit)
-  var best = place(cuts, hashed_loads, copy_cost)
-  while limit > even_limit / finest_part and not job.is_good_enough(best, cuts) {
+  var cuts = @cut(limit)
+  var best = place(cuts, @hashed_loads, @copy_cost)
+  while limit > even_limit / finest_part and not @is_good_enough(best, cuts) {
     decreases limit
 
     limit -= limit.ceil_div(16)
-    finer = job.cut(limit)
+    finer = @cut(limit)
     if finer == cuts { continue }
 
     cuts = finer
-    placement = place(cuts, hashed_loads, copy_cost)
+    placement = place(cuts, @hashed_loads, @copy_cost)
     if placement.peak_load < best.peak_load { best = placement }
+  }
+
+  best
+}
+
+// Returns `even`, unless cutting only the keys that are left over gives a lower peak. It searches
+// for the lowest ceiling that the keys fit within.
+//
+// Keys that are alike fit within any ceiling from the peak of NOTES.md's plain plan up, since one
+// that's left over never takes more workers than that plan's group. So the search ends within 1% of
+// that peak, or below it.
+fn Job.cut_leftovers(self, take even: Placement) -> Placement {
+  claim result.peak_load <= old even.peak_load
+
+  var best = even, floor = @floor(@cut(Int.max_value()))
+
+  // Most joins have little to gain, and a try can be slow. So the first aims to gain just 1%, and
+  // each aims for twice as much as the last, but for no more than half of what might be left.
+  var gain = best.peak_load / 101 + 1
+  while not is_close(best.peak_load, floor) {
+    invariant gain >= 1 and floor >= 0 and best.peak_load <= old even.peak_load
+    decreases best.peak_load - floor
+
+    gain = min(gain, (best.peak_load - floor).ceil_div(2))
+    ceiling = best.peak_load - gain
+    match place_within(ceiling, @heavy, @hashed_loads, @copy_cost) {
+      some(placement) => best = placement
+      none => floor = ceiling + 1
+    }
+
+    gain *= 2
   }
 
   best
@@ -69,9 +107,13 @@ fn Job.even_limit(self) -> Int {
   high
 }
 
-// Finer cuts only raise the average, and can't help a worker that's busy with hashed keys. Within
-// 1% of those floors, more copying isn't worth it.
+// Returns a peak that neither these cuts nor finer ones can beat. Finer cuts only raise the
+// average, and can't help a worker that's busy with hashed keys.
+fn Job.floor(self, cuts: [Cut]) -> Count { max(@average_load(cuts), @hashed_loads.max() else 0) }
+
 fn Job.is_good_enough(self, best: Placement, cuts: [Cut]) -> Bool {
-  floor = max(@average_load(cuts), @hashed_loads.max() else 0)
-  best.peak_load - floor <= floor / 100
+  is_close(best.peak_load, @floor(cuts))
 }
+
+// Within 1% of a floor, more copying isn't worth it.
+fn is_close(peak: Int, floor: Int) -> Bool { peak - floor <= floor / 100 }

@@ -10,10 +10,10 @@ test "keys that already pack evenly aren't cut" {
   expect tile_counts(placement) == [1, 1, 1, 1]
 }
 
-test "three keys are cut to fill two workers, unless copying costs more than it saves" {
+test "three keys are cut to fill two workers, and only one of them if copying is dear" {
   heavy = List.filled(3, Tally { left: 100, right: 100 })
   expect balance(heavy, [0, 0], 0).peak_load == 3 * (50 * 100 + 150)
-  expect tile_counts(balance(heavy, [0, 0], 1000)) == [1, 1, 1]
+  expect tile_counts(balance(heavy, [0, 0], 1000)) == [1, 1, 2]
 }
 
 test "tiles avoid a worker that's busy with hashed keys" {

@@ -1,6 +1,6 @@
 // Gives each tile to a worker.
 
-import ./counts { Tally }
+import ./counts { Count, Tally }
 import ./tiling { fewest_tiles, largest_tile_load }
 import ./work { CopyCost, Shape, load }
 
@@ -10,7 +10,7 @@ pub data Cut { records: Tally, shape: Shape }
 pub data Placement {
   // For each cut, the worker of each of its tiles, by row and then by column.
   tiles: List<List<List<Int>>>,
-  peak_load: Int,
+  peak_load: Count,
 }
 
 data Worker { load: Int, number: Int }
@@ -44,6 +44,8 @@ pub fn place_within(
 ) -> Placement? {
   require start_loads.size >= 1, start_loads.all(start_load => start_load <= ceiling)
 
+  claim if result is some(placement) { placement.peak_load <= ceiling }
+
   var waiting = queue_workers(start_loads)
   var order = List.filled_by(heavy.size, at => at)
   order.sort_by_int(at => -load(heavy[at], copy_cost))
@@ -54,7 +56,10 @@ pub fn place_within(
     tiles[at] = place_cut(Cut { records: heavy[at], shape }, edit waiting, copy_cost)
   }
 
-  Placement { tiles, peak_load: peak_load(waiting) }
+  peak = peak_load(waiting)
+  if peak > ceiling { panic("each tile goes to a worker that has room for it") }
+
+  Placement { tiles, peak_load: peak }
 }
 
 // Returns the shape that fits on the fewest of the least busy workers, which leaves the most for

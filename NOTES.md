@@ -1,22 +1,23 @@
 # Notes
 
 ## Open questions about the spec
-- **What is the cost of copying measured in?** It's taken to be a whole number of pairs, charged to a worker for each record that's sent to it.
-- **Who sets the heaviness threshold?** The spec doesn't list it among the inputs. The package works one out, and the caller may give another.
-- **Is it the key or its records that are reported as unmatched?** Both are offered, and both hold even if the counts were wrong.
-- **Must rules 4 and 5 be exact with several senders?** Senders don't coordinate, so they can't be. They're exact for sender 0 alone. Otherwise a tile can be off by a record on each side for each sender, and where a tile has few records for each sender, that can leave a worker busier than plain hashing would. A key of 1,000 by 1,000, split at random among 1,000 senders, put the busiest of 1,000 workers at 1.7 times the predicted peak.
+There are none.
 
 ## Rules that must always hold
 1. Every left record meets every right record with the same key at exactly one worker, even if the key is missing from the counts or they're wrong.
 2. A key below the heaviness threshold is never copied.
 3. A key that's on only one side is reported as unmatched once, and so is each of its records. A key that's on both sides never is.
-4. No worker is swamped: a heavy key is shared out, and the busiest worker is never busier than plain hashing would make it.
-5. If the counts are right, the predicted loads and copies are what really happens.
+4. No worker is swamped: a heavy key is shared out, and the busiest worker is never busier than plain hashing would make it. That's exact for sender 0 alone. With several senders, a tile may be off as rule 5 allows, and where it has few records for each sender, that may leave a worker busier than plain hashing would.
+5. If the counts are right, the predicted loads and copies are what really happens. That's exact for sender 0 alone. With several senders, who don't coordinate, a tile may be off by a record on each side for each sender, though the copies are still exact.
 6. Every machine routes alike: the same counts and settings give the same plan, and a routing that's sent as JSON routes as the original does.
 7. A number of workers is either planned for or refused, and those from 1 to 1,000,000 are never refused for being too many.
 8. When all keys are heavy and have the same counts, the busiest worker's load is at most 5% above the plain plan's. In the plain plan, every worker takes the same number of whole keys, as many as will go round. Each key that's left over gets its own group of workers, all groups the same size and as large as they can be, and is cut into the grid with the lightest largest tile that fits its group.
 
 ## Other rules
+- The cost of copying is a whole number of pairs, charged to a worker for each record that's sent to it.
+- The package works out the heaviness threshold, as 1/64 of an even share of the join, and the caller may give another.
+- Both unmatched keys and their records can be reported, and both are right even if the counts were wrong.
+- A summary carries no join id. Keeping joins apart is the caller's job.
 - Counts that are added for the same key and side are summed. A negative count, or a sum that doesn't fit in an Int, is refused and changes nothing.
 - More than 1,000,000 workers are refused as too many, whatever else is wrong with the counts or the settings. That limit is only on planning, so a routing that's read from JSON may have more.
 - A heavy key has at most one tile on each worker, and no more rows or columns than it has counted records on that side, though always at least one.

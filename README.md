@@ -29,7 +29,7 @@ fn main() {
 - **Load** is measured in pairs. A worker's load is 1 for each pair that it finds, and 1 + `copy_cost` for each record that it's sent. The planner looks for the lowest load on the busiest worker. If keys of about one size don't go evenly round the workers, it can keep most of them whole and cut just those that are left over.
 - **A key is heavy** if its own load reaches `heavy_threshold`, which by default is 1/64 of an even share of the join. Heavy keys are only cut if the plan then beats plain hashing. A lower threshold evens out more of the hash's bad luck, and makes a larger plan. `seed` changes the hash, which isn't meant to withstand an attacker.
 - **`plan.forecast`** has each worker's records, pairs and load, and the number of extra copies on each side. With exact counts it's exact for sender 0 alone. Otherwise a tile can be off by a record on each side for each sender, though the copies are still exact. Senders start dealing at rows and columns that are far apart, so if they have equal shares of a key, a tile is only off by a few records.
-- **There can be 1 to 1,000,000 workers.** More are refused with `:too_many_workers`, whose message gives the limit. Planning takes about 70 bytes for each worker, and more for each tile. Sharing one key among a million workers takes about 75 MB and 1.4 s.
+- **There can be 1 to 1,000,000 workers.** More are refused with `:too_many_workers`, whose message gives the limit. Planning takes about 70 bytes for each worker, and more for each tile. Sharing one key among a million workers takes about 75 MB and 1.7 s, and a million keys up to 600 MB and half a minute in the joins tried.
 - **On several machines,** send each one `json.encode(plan.routing)`, and give each sender its own Router, numbered from 0. To route with no state, call `routing.route(side, key, turn)`, where `turn` is a random number or the record's position among those with its key and side.
 
 ## Unmatched keys

@@ -35,3 +35,14 @@ pub fn numbered_counts(rows: [(KeyNumber, u8, u8)]) -> Counts {
 
   counts
 }
+
+// Returns the counts of keys "k1" to "k1000", each with 1/rank of the first one's records.
+pub fn zipf_counts() -> Counts {
+  var counts = Counts.new()
+  for rank in 1..=1000 {
+    counts.add(:left, "k{rank}", 1_000_000 / rank)
+    counts.add(:right, "k{rank}", 100_000 / rank)
+  }
+
+  counts
+}

@@ -5,6 +5,7 @@ import ./balance { balance }
 import ./counts { Count, Counts }
 import ./forecast { Forecast, no_grids_is_hashing, predict }
 import ./grid { Grid }
+import ./need { SenderCount, largest_need, max_senders }
 import ./routing { Routing, WorkerCount, hashed_worker }
 import ./work { CopyCost, checked_load, exact_load, load }
 
@@ -24,6 +25,10 @@ pub data Plan {
 
   // What the busiest worker's load would be if every key were hashed.
   peak_load_if_hashed: Int,
+
+  // If the counts are right, no worker is sent more records than this. It's the most that any
+  // worker is forecast to get, with spare room for the senders.
+  need: Int,
 }
 
 pub type PlanError =
@@ -32,6 +37,7 @@ pub type PlanError =
   | negative_threshold
   | too_much_work
   | too_many_workers
+  | senders_out_of_range
 
 pub PlanError is Shown {
   fn text(self) -> Text {
@@ -41,12 +47,28 @@ pub PlanError is Shown {
       :negative_threshold => "the heaviness threshold can't be negative"
       :too_much_work => "the join's total load doesn't fit in an Int"
       :too_many_workers => "a join can have at most {max_workers.with_commas()} workers"
+      :senders_out_of_range => "a join must have 1 to {max_senders.with_commas()} senders"
     }
   }
 }
 
-pub fn plan(counts: Counts, workers: Int, copy_cost: Int, heavy_threshold: Int?, seed: u64) -> Plan
-    fails PlanError {
+// The counts, and the settings that all of the plans for them share.
+type Join {
+  counts: read Counts,
+  workers: WorkerCount,
+  copy_cost: CopyCost,
+  seed: u64,
+  senders: SenderCount,
+}
+
+pub fn plan(
+  counts: Counts,
+  workers: Int,
+  copy_cost: Int,
+  heavy_threshold: Int?,
+  seed: u64,
+  senders: Int,
+) -> Plan fails PlanError {
   if workers < 1 { fail :no_workers }
   if workers > max_workers { fail :too_many_workers }
   if copy_cost < 0 { fail :negative_copy_cost }
@@ -54,22 +76,32 @@ pub fn plan(counts: Counts, workers: Int, copy_cost: Int, heavy_threshold: Int?,
 
   // A worker has at most one tile of each key, so no worker's load can be more than this.
   total = total_load(counts, copy_cost) else fail :too_much_work
+  if senders < 1 or senders > max_senders { fail :senders_out_of_range }
+
+  join = Join { counts, workers, copy_cost, seed, senders }
   threshold = heavy_threshold else default_threshold(total, workers)
-
-  hashed = Routing.of(workers, seed, Map()) else panic("a routing with no grids is valid")
-  if_hashed = predict(hashed, counts, copy_cost)
-  proof no_grids_is_hashing(hashed, counts.tallies.entry_list(), copy_cost)
-
-  tiled = tile_heavy_keys(counts, threshold, workers, copy_cost, seed)
-  if_tiled = predict(tiled, counts, copy_cost)
+  hashed = join.hashed_plan(threshold)
+  tiled = join.plan_for(tile_heavy_keys(counts, threshold, workers, copy_cost, seed), hashed)
 
   // Placing is greedy, so on a small join the hash can be luckier.
-  peak_load_if_hashed = if_hashed.peak_load()
-  if if_tiled.peak_load() < peak_load_if_hashed {
-    Plan { routing: tiled, forecast: if_tiled, heavy_threshold: threshold, peak_load_if_hashed }
-  } else {
-    Plan { routing: hashed, forecast: if_hashed, heavy_threshold: threshold, peak_load_if_hashed }
-  }
+  if tiled.forecast.peak_load() < hashed.peak_load_if_hashed { tiled } else { hashed }
+}
+
+fn Join.hashed_plan(self, heavy_threshold: Int) -> Plan {
+  routing = Routing.of(@workers, @seed, Map()) else panic("a routing with no grids is valid")
+  forecast = predict(routing, @counts, @copy_cost)
+  proof no_grids_is_hashing(routing, @counts.tallies.entry_list(), @copy_cost)
+
+  need = largest_need(routing, forecast, @senders)
+  peak_load_if_hashed = forecast.peak_load()
+  Plan { routing, forecast, heavy_threshold, peak_load_if_hashed, need }
+}
+
+// Returns the plan that has this routing in place of the hashed plan's.
+fn Join.plan_for(self, take routing: Routing, hashed: Plan) -> Plan {
+  forecast = predict(routing, @counts, @copy_cost)
+  need = largest_need(routing, forecast, @senders)
+  Plan { ..hashed, routing, forecast, need }
 }
 
 fn total_load(counts: Counts, copy_cost: CopyCost) -> Count? {

@@ -39,16 +39,23 @@ pub type SendersUnfinished = receiver.SendersUnfinished
 // Load is measured in pairs. A worker's load is 1 for each pair that it finds, and 1 + `copy_cost`
 // for each record that's sent to it. A key is heavy if its own load, uncut, is `heavy_threshold` or
 // more. The default is 1/64 of an even share of the whole join. `seed` changes the hash.
+//
+// `senders` is how many Routers will send the records, from 1 to 1,000,000.
 pub fn plan(
   key_counts: Counts,
   workers: Int,
   copy_cost: Int,
   heavy_threshold: Int? = none,
   seed: u64 = 0,
+  senders: Int = 1,
 ) -> Plan fails PlanError {
   spec keys = key_counts.tallies.entry_list()
   spec total = key_counts.tallies.values().sum(records => exact_load(records, copy_cost))
-  spec has_bad_setting = workers < 1 or copy_cost < 0 or (heavy_threshold else 0) < 0
+  spec has_bad_setting = workers < 1
+    or copy_cost < 0
+    or (heavy_threshold else 0) < 0
+    or senders < 1
+    or senders > 1_000_000
 
   claim fails == (workers > 1_000_000 or has_bad_setting or total > Int.max_value())
   claim (fails :too_many_workers) == (workers > 1_000_000)
@@ -88,5 +95,5 @@ pub fn plan(
 
   claim if succeeds { result.forecast.peak_load() <= result.peak_load_if_hashed }
 
-  planner.plan(key_counts, workers, copy_cost, heavy_threshold, seed)
+  planner.plan(key_counts, workers, copy_cost, heavy_threshold, seed, senders)
 }

@@ -1,0 +1,80 @@
+// Every plan says how many records a worker must have room for.
+
+import skewjoin { Counts, Plan, PlanError, Router, Side, plan }
+import ../helpers { KeyNumber, Workers, alike_counts, counts_of, numbered_counts, zipf_counts }
+
+test "with one sender, the need is the most records that a worker is forecast to get" {
+  flooded = plan(counts_of([("hot", 100_000, 100_000), ("null", 100_000_000, 0)]), 200, 1)
+  expect flooded.need == 25_000_000 and flooded.forecast.peak_load() == 51_317_951
+
+  light = plan(counts_of([("hot", 1_000_000, 1_000_000), ("null", 10_000_000, 0)]), 200, 1)
+  expect light.need == 10_150_000 and light.heavy_threshold == 78_126_875
+
+  zipf = plan(zipf_counts(), 64, 10)
+  expect zipf.need == 345_192 and zipf.forecast.peak_load() == 2_587_737_669
+
+  expect plan(alike_counts(33, 100_000, 100_000), 32, 1).need == 1_040_000
+  expect plan(Counts.new(), 4, 1).need == 0
+}
+
+test "several senders add spare room for each side of a tile that's dealt out" {
+  (left, right, workers, senders, need) = each(
+    (1000, 1000, 4, 1, 1000),
+    (1000, 1000, 4, 10, 1020),
+    (1000, 1000, 4, 1_000_000, 2_001_000),
+    (1000, 0, 4, 10, 260),
+    (0, 1000, 4, 2, 252),
+    (1000, 1000, 1, 10, 2000),
+  )
+
+  expect plan(counts_of([("hot", left, right)]), workers, 2, senders: senders).need == need
+}
+
+test "a number of senders outside 1 to 1,000,000 is refused, after the older refusals" {
+  senders = each(0, -1, 1_000_001, Int.max_value())
+  expect plan(Counts.new(), 4, 1, senders: senders) fails :senders_out_of_range
+  expect plan(Counts.new(), 0, 1, senders: senders) fails :no_workers
+  expect plan(counts_of([("a", 1 << 32, 1 << 31)]), 1, 0, senders: senders) fails :too_much_work
+}
+
+expect "{PlanError.senders_out_of_range}" == "a join must have 1 to 1,000,000 senders"
+
+type Senders = Int where 1 <= it <= 6
+
+test "the number of senders changes only the need" (
+  rows: List<(KeyNumber, u8, u8)>,
+  workers: Workers,
+  senders: Senders,
+) {
+  alone = plan(numbered_counts(rows), workers, 1)
+  several = plan(numbered_counts(rows), workers, 1, senders: senders)
+  expect Plan { ..several, need: alone.need } == alone
+
+  var needs = alone.forecast.workers.map(worker => worker.received.left + worker.received.right)
+  for _, grid in alone.routing.grids {
+    for worker in grid.tiles.flat_map(row => row) {
+      if senders > 1 and grid.rows() > 1 { needs[worker] += senders }
+      if senders > 1 and grid.columns() > 1 { needs[worker] += senders }
+    }
+  }
+
+  expect needs.max() == several.need
+}
+
+test "however the records are divided among the senders, no worker gets more than the need" (
+  shares: List<(u8, (KeyNumber, u8, u8))>,
+  workers: Workers,
+  senders: Senders,
+) {
+  made = plan(numbered_counts(shares.map(share => share.1)), workers, 1, senders: senders)
+  var routers = List.filled_by(senders, sender => Router.new(made.routing, sender))
+  var received = List.filled(workers, 0)
+  for (sender, (number, left, right)) in shares {
+    for at in 0..Int(left) + right {
+      side: Side = if at < left { :left } else { :right }
+      for worker in routers[sender % senders].route(side, "key {number}") { received[worker] += 1 }
+    }
+  }
+
+  expect received.all(records => records <= made.need)
+}

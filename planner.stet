@@ -37,7 +37,11 @@ pub type PlanError =
   | negative_threshold
   | too_much_work
   | too_many_workers
+  | negative_limit
   | senders_out_of_range
+
+  // It holds the least limit that would be planned for.
+  | limit_too_low(Int)
 
 pub PlanError is Shown {
   fn text(self) -> Text {
@@ -47,7 +51,10 @@ pub PlanError is Shown {
       :negative_threshold => "the heaviness threshold can't be negative"
       :too_much_work => "the join's total load doesn't fit in an Int"
       :too_many_workers => "a join can have at most {max_workers.with_commas()} workers"
+      :negative_limit => "the limit on a worker's records can't be negative"
       :senders_out_of_range => "a join must have 1 to {max_senders.with_commas()} senders"
+      :limit_too_low(least) =>
+        "the limit on a worker's records must be at least {least.with_commas()}"
     }
   }
 }
@@ -67,6 +74,7 @@ pub fn plan(
   copy_cost: Int,
   heavy_threshold: Int?,
   seed: u64,
+  record_limit: Int?,
   senders: Int,
 ) -> Plan fails PlanError {
   if workers < 1 { fail :no_workers }
@@ -76,6 +84,7 @@ pub fn plan(
 
   // A worker has at most one tile of each key, so no worker's load can be more than this.
   total = total_load(counts, copy_cost) else fail :too_much_work
+  if record_limit is some(limit) and limit < 0 { fail :negative_limit }
   if senders < 1 or senders > max_senders { fail :senders_out_of_range }
 
   join = Join { counts, workers, copy_cost, seed, senders }
@@ -84,7 +93,14 @@ pub fn plan(
   tiled = join.plan_for(tile_heavy_keys(counts, threshold, workers, copy_cost, seed), hashed)
 
   // Placing is greedy, so on a small join the hash can be luckier.
-  if tiled.forecast.peak_load() < hashed.peak_load_if_hashed { tiled } else { hashed }
+  unlimited = if tiled.forecast.peak_load() < hashed.peak_load_if_hashed { tiled } else { hashed }
+  limit = record_limit else return unlimited
+  if unlimited.need <= limit { return unlimited }
+
+  least_limit = min(unlimited.need, hashed.need)
+  if limit < least_limit { fail :limit_too_low(least_limit) }
+
+  hashed
 }
 
 fn Join.hashed_plan(self, heavy_threshold: Int) -> Plan {

@@ -40,13 +40,16 @@ pub type SendersUnfinished = receiver.SendersUnfinished
 // for each record that's sent to it. A key is heavy if its own load, uncut, is `heavy_threshold` or
 // more. The default is 1/64 of an even share of the whole join. `seed` changes the hash.
 //
-// `senders` is how many Routers will send the records, from 1 to 1,000,000.
+// If the counts are right, no worker is sent more than `record_limit` records. A limit that's too
+// low is refused, with the least that isn't. `senders` is how many Routers will send the records,
+// from 1 to 1,000,000.
 pub fn plan(
   key_counts: Counts,
   workers: Int,
   copy_cost: Int,
   heavy_threshold: Int? = none,
   seed: u64 = 0,
+  record_limit: Int? = none,
   senders: Int = 1,
 ) -> Plan fails PlanError {
   spec keys = key_counts.tallies.entry_list()
@@ -95,5 +98,5 @@ pub fn plan(
 
   claim if succeeds { result.forecast.peak_load() <= result.peak_load_if_hashed }
 
-  planner.plan(key_counts, workers, copy_cost, heavy_threshold, seed, senders)
+  planner.plan(key_counts, workers, copy_cost, heavy_threshold, seed, record_limit, senders)
 }

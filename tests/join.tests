@@ -307,3 +307,58 @@ test "a Receiver with no senders refuses a record, and so never calls a matched 
   // A join with no senders and no records is fine.
   expect Receiver.new(routing, 0, senders: 0).unmatched_keys(:left).is_empty()
 }
+
+// Sends `shares[sender]` records of the key "hot" from each sender.
+fn send_shares(routing: Routing, shares: [Tally]) -> List<List<Record>> {
+  var inboxes = List.filled(routing.workers, List<Record>()), id = 0
+  for sender, share in shares {
+    var router = Router.new(routing, sender)
+    for side in Side.all {
+      for _ in 0..share.on(side) {
+        for worker in router.route(side, "hot") {
+          inboxes[worker].push(Record { id, side, key: "hot" })
+        }
+
+        id += 1
+      }
+    }
+  }
+
+  inboxes
+}
+
+// Checks that there are this many pairs of the key "hot", and that none is found twice.
+fn expect_hot_pairs(inboxes: [List<Record>], pairs: Int) {
+  records = inboxes.flat_map(inbox => inbox).filter(record => record.key == "hot")
+  ids = Set.of(records.map(record => record.id)).size
+  var has_met = List.filled(ids * ids, false), found = 0
+  for inbox in inboxes {
+    for (left, right) in nested_loop_join(inbox) {
+      expect not replace(edit has_met[left * ids + right], true)
+      found += 1
+    }
+  }
+
+  expect found == pairs
+}
+
+test "ten senders with uneven shares keep within the limit, and every pair meets once" {
+  made = plan(counts_of([("hot", 1000, 1000)]), 4, 2, record_limit: 1020, senders: 10)
+  shares = List.filled(9, Tally { left: 3, right: 3 }) + [Tally { left: 973, right: 973 }]
+  inboxes = send_shares(made.routing, shares)
+  expect inboxes.all(inbox => inbox.size <= 1020)
+  expect_hot_pairs(inboxes, 1_000_000)
+}
+
+test "if the counts are wrong, a worker gets more than the limit, and no record is dropped" {
+  routing = plan(counts_of([("hot", 1000, 1000)]), 4, 2, record_limit: 1000).routing
+  var records = List<Record>()
+  for (side, key, count) in [(Side.left, "hot", 1500), (:right, "hot", 1000), (:left, "new", 5)] {
+    for _ in 0..count { records.push(Record { id: records.size, side, key }) }
+  }
+
+  inboxes = shuffle(routing, records, 1).inboxes
+  expect inboxes.any(inbox => inbox.size > 1000)
+  expect_hot_pairs(inboxes, 1_500_000)
+  expect_unmatched_once(routing, records, 1)
+}

@@ -1,0 +1,99 @@
+// A limit on each worker's records is either kept or refused.
+
+import skewjoin { Counts, Plan, PlanError, plan }
+import ../helpers { KeyNumber, Workers, counts_of, numbered_counts }
+
+fn flooded_counts() -> Counts {
+  counts_of([("hot", 100_000, 100_000), ("null", 100_000_000, 0)])
+}
+
+test "if the plan without a limit fits, it's the one that's given" {
+  limit = each(25_000_000, Int.max_value())
+  expect plan(flooded_counts(), 200, 1, record_limit: limit) == plan(flooded_counts(), 200, 1)
+  expect plan(Counts.new(), 4, 1, record_limit: 0).need == 0
+}
+
+test "the least limit leaves room for the senders" {
+  counts = counts_of([("hot", 1000, 1000)])
+  (senders, least) = each((1, 1000), (10, 1020))
+  made = plan(counts, 4, 2, record_limit: least, senders: senders)
+  expect made.need == least and made.routing.grids["hot"].tiles == [[0, 1], [2, 3]]
+  expect plan(
+    counts,
+    4,
+    2,
+    record_limit: least - 1,
+    senders: senders,
+  ) fails PlanError.limit_too_low(least)
+}
+
+test "if the spare room for tiles is more than the key, it's left whole" {
+  counts = counts_of([("hot", 1000, 1000)])
+  made = plan(counts, 4, 2, record_limit: 2000, senders: 5000)
+  expect made.need == 2000 and made.routing.grids.is_empty()
+  expect plan(counts, 4, 2, record_limit: 1999, senders: 5000) fails :limit_too_low(2000)
+}
+
+test "the older refusals come first, then a negative limit, the senders, and a low limit" {
+  counts = counts_of([("hot", 1000, 1000)])
+  expect plan(counts, 0, 1, record_limit: -1) fails :no_workers
+  expect plan(counts, 1_000_001, 1, record_limit: -1) fails :too_many_workers
+  expect plan(counts, 4, -1, record_limit: -1) fails :negative_copy_cost
+  expect plan(counts, 4, 1, heavy_threshold: -1, record_limit: -1) fails :negative_threshold
+  expect plan(counts, 4, Int.max_value(), record_limit: -1) fails :too_much_work
+  expect plan(Counts.new(), 4, 1, record_limit: -1, senders: each(1, 0)) fails :negative_limit
+  expect plan(
+    counts,
+    4,
+    2,
+    record_limit: 5,
+    senders: each(0, 1_000_001),
+  ) fails :senders_out_of_range
+}
+
+expect "{PlanError.negative_limit}" == "the limit on a worker's records can't be negative"
+
+expect "{PlanError.limit_too_low(502_513)}"
+  == "the limit on a worker's records must be at least 502,513"
+
+// Returns the least limit that a call is refused with, or none if it's planned.
+fn least_limit(call: fn() -> Plan fails PlanError) -> Int? {
+  _ = call() catch :limit_too_low(least) { return least }
+  none
+}
+
+type Senders = Int where 1 <= it <= 40
+type Percent = Int where 0 <= it <= 100
+
+test "every limit from the least up is kept, and every lower one is refused" (
+  rows: List<(KeyNumber, u8, u8)>,
+  workers: Workers,
+  copy_cost: u8,
+  threshold: u16?,
+  seed: u64,
+  senders: Senders,
+  percent: Percent,
+) {
+  counts = numbered_counts(rows)
+  given = threshold.map(load => Int(load))
+  unlimited = plan(counts, workers, copy_cost, given, seed, senders: senders)
+  hashed = plan(counts, workers, copy_cost, Int.max_value(), seed, senders: senders)
+  least = least_limit(() => plan(counts, workers, copy_cost, given, seed, 0, senders)) else 0
+  expect least <= unlimited.need and least <= hashed.need
+
+  for limit in [least - 1, least * percent / 101] {
+    if 0 <= limit < least {
+      expect plan(
+        counts, workers, copy_cost, given, seed, limit, senders,
+      ) fails PlanError.limit_too_low(least)
+    }
+  }
+
+  between = least + (unlimited.need - least) * percent / 100
+  for limit in [least, between, unlimited.need, hashed.need] {
+    made = plan(counts, workers, copy_cost, given, seed, limit, senders)
+    expect made.need <= limit and made.peak_load_if_hashed == hashed.forecast.peak_load()
+    expect unlimited.need > limit or made == unlimited
+    expect hashed.need > limit or made.forecast.peak_load() <= hashed.forecast.peak_load()
+  }
+}

@@ -1,13 +1,30 @@
 // How many records a worker must have room for.
 
-import ./counts { Count }
+import ./counts { Count, Tally }
 import ./forecast { Forecast }
 import ./routing { Routing }
-import ./work { Shape }
+import ./work { CopyCost, Shape, load }
 
 pub const max_senders = 1_000_000
 
 pub type SenderCount = Int where 1 <= it <= max_senders
+
+// What some records take up on a worker, in time and in memory.
+pub data Usage { load: Count = 0, need: Count = 0 }
+
+pub fn Usage.of(records: Tally, copy_cost: CopyCost, spare: Count = 0) -> Usage {
+  Usage { load: load(records, copy_cost), need: records.left + records.right + spare }
+}
+
+pub fn Usage.plus(self, other: Usage) -> Usage {
+  Usage { load: @load + other.load, need: @need + other.need }
+}
+
+pub fn Usage.minus(self, other: Usage) -> Usage {
+  Usage { load: @load - other.load, need: @need - other.need }
+}
+
+pub fn Usage.is_within(self, room: Usage) -> Bool { @load <= room.load and @need <= room.need }
 
 // Returns the room that each of a grid's tiles needs beyond its forecast. Senders don't coordinate,
 // so each may give a tile one record too many, on each side that's dealt out.

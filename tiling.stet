@@ -23,18 +23,31 @@ pub fn choose_shape(
 pub fn fewest_tiles(records: Tally, rooms: [Int], copy_cost: CopyCost) -> Shape? {
   require rooms.size >= 1
 
+  fitting = narrowest_shapes(records, rooms.size, shape => {
+    largest_tile_load(shape, records, copy_cost) <= rooms[shape.rows * shape.columns - 1]
+  })
+
+  fitting.min_by(shape => (shape.rows * shape.columns, copy_count(shape, records)))
+}
+
+// For each number of rows, returns the shape with the fewest columns that fits, if there is one.
+pub fn narrowest_shapes(
+  records: Tally,
+  workers: WorkerCount,
+  fits: fn(Shape) -> Bool,
+) -> List<Shape> {
   var fitting = List<Shape>()
-  for rows in 1..=most_rows(records, rooms.size) {
-    for columns in 1..=min(rooms.size / rows, max(records.right, 1)) {
+  for rows in 1..=most_rows(records, workers) {
+    for columns in 1..=min(workers / rows, max(records.right, 1)) {
       shape = Shape { rows, columns }
-      if largest_tile_load(shape, records, copy_cost) <= rooms[rows * columns - 1] {
+      if fits(shape) {
         fitting.push(shape)
         break
       }
     }
   }
 
-  fitting.min_by(shape => (shape.rows * shape.columns, copy_count(shape, records)))
+  fitting
 }
 
 pub fn largest_tile_load(shape: Shape, records: Tally, copy_cost: CopyCost) -> Int {

@@ -116,4 +116,4 @@ fn Job.is_good_enough(self, best: Placement, cuts: [Cut]) -> Bool {
 }
 
 // Within 1% of a floor, more copying isn't worth it.
-fn is_close(peak: Int, floor: Int) -> Bool { peak - floor <= floor / 100 }
+pub fn is_close(peak: Int, floor: Int) -> Bool { peak - floor <= floor / 100 }

@@ -17,6 +17,9 @@ pub type Packer {
   hashed: [Usage],
   copy_cost: CopyCost,
   senders: SenderCount,
+
+  // No packing has a lower peak load than this, or a lower need.
+  pub readonly floor: Usage,
 }
 
 pub fn Packer.new(
@@ -26,6 +29,7 @@ pub fn Packer.new(
   senders: SenderCount,
 ) -> Packer {
   from hashed
+  require hashed.size >= 1
 
   var keys = List.filled_by(heavy.size, number => {
     HeavyKey { number, records: heavy[number], size: Usage.of(heavy[number], copy_cost) }
@@ -34,7 +38,20 @@ pub fn Packer.new(
   keys.sort_by_int(key => -key.size.load)
   keys.sort_by_int(key => -size_class(key.size))
   classes = keys.chunks_by(key => size_class(key.size)).map(class => copy class)
-  Packer { classes, hashed, copy_cost, senders }
+
+  share = Usage {
+    load: (hashed.sum(used => used.load) + keys.sum(key => key.size.load)).ceil_div(hashed.size),
+    need: (hashed.sum(used => used.need) + keys.sum(key => key.size.need)).ceil_div(hashed.size),
+  }
+
+  // Some worker finds an even share of the pairs, and a square tile takes the fewest records.
+  for_pairs = 2 * (heavy.sum(records => records.left * records.right) / hashed.size).isqrt()
+  floor = Usage {
+    load: max(share.load, hashed.map(used => used.load).max() else 0),
+    need: max(max(share.need, for_pairs), hashed.map(used => used.need).max() else 0),
+  }
+
+  Packer { classes, hashed, copy_cost, senders, floor }
 }
 
 fn size_class(size: Usage) -> Int { size.load.bit_width() * 64 + size.need.bit_width() }

@@ -3,11 +3,13 @@
 
 import ./balance { balance }
 import ./counts { Count, Counts }
+import ./fitting { fastest, tightest }
 import ./forecast { Forecast, no_grids_is_hashing, predict }
 import ./grid { Grid }
-import ./need { SenderCount, largest_need, max_senders }
+import ./need { SenderCount, Usage, largest_need, max_senders }
+import ./packing { Packer }
 import ./routing { Routing, WorkerCount, hashed_worker }
-import ./work { CopyCost, checked_load, exact_load, load }
+import ./work { CopyCost, checked_load, exact_load }
 
 // By default, a key is heavy if this many like it would fill a worker. Hashing evens out keys that
 // are smaller than that, and there can be at most this many heavy keys for each worker.
@@ -90,18 +92,41 @@ pub fn plan(
   join = Join { counts, workers, copy_cost, seed, senders }
   threshold = heavy_threshold else default_threshold(total, workers)
   hashed = join.hashed_plan(threshold)
-  tiled = join.plan_for(tile_heavy_keys(counts, threshold, workers, copy_cost, seed), hashed)
+  tiled = join.plan_for(join.tile_heavy_keys(threshold), hashed)
 
   // Placing is greedy, so on a small join the hash can be luckier.
-  unlimited = if tiled.forecast.peak_load() < hashed.peak_load_if_hashed { tiled } else { hashed }
+  unlimited = if beats_hashing(tiled) { tiled } else { hashed }
   limit = record_limit else return unlimited
   if unlimited.need <= limit { return unlimited }
 
-  least_limit = min(unlimited.need, hashed.need)
+  join.plan_within(limit, unlimited, hashed)
+}
+
+// Plans for a limit that the plan without one doesn't fit.
+fn Join.plan_within(self, limit: Int, unlimited: Plan, take hashed: Plan) -> Plan fails PlanError {
+  split = @split_keys(hashed.heavy_threshold)
+  packer = Packer.new(split.heavy.map(key => @counts.of(key)), split.hashed, @copy_cost, @senders)
+
+  // The least limit is settled without looking at the limit. A search within a lower one might be
+  // lucky, but then the caller couldn't tell which limits will be planned for.
+  known_need = min(unlimited.need, hashed.need)
+  tight = tightest(packer, known_need)
+  least_limit = tight.map(packing => packing.peak().need) else known_need
   if limit < least_limit { fail :limit_too_low(least_limit) }
 
-  hashed
+  // If there's a tightest packing, it fits. If not, hashing does.
+  var to_beat = tight.map(packing => packing.peak().load) else Int.max_value()
+  if hashed.need <= limit { to_beat = min(to_beat, hashed.peak_load_if_hashed) }
+
+  fast = fastest(packer, limit, unlimited.forecast.peak_load(), to_beat)
+  best = (fast else tight) else return hashed
+  packed = @plan_for(@routing_for(split.heavy, best.tiles), hashed)
+  if packed.need > limit { panic("each tile goes to a worker that has room for it") }
+
+  if hashed.need <= limit and not beats_hashing(packed) { hashed } else { packed }
 }
+
+fn beats_hashing(made: Plan) -> Bool { made.forecast.peak_load() < made.peak_load_if_hashed }
 
 fn Join.hashed_plan(self, heavy_threshold: Int) -> Plan {
   routing = Routing.of(@workers, @seed, Map()) else panic("a routing with no grids is valid")
@@ -148,39 +173,47 @@ spec fn is_heavy(counts: Counts, key: [u8], threshold: Int, copy_cost: Int) -> B
   counts.tallies.has(key) and exact_load(counts.of(key), copy_cost) >= threshold
 }
 
-fn tile_heavy_keys(
-  counts: Counts,
-  threshold: Int,
-  workers: WorkerCount,
-  copy_cost: CopyCost,
-  seed: u64,
-) -> Routing {
-  claim result.workers == workers and result.seed == seed
-  claim every key, _ in result.grids { is_heavy(counts, key, threshold, copy_cost) }
+// The heavy keys in order, and what the others put on each worker.
+type Split { heavy: List<List<u8>>, hashed: List<Usage> }
 
-  var heavy_keys = List<List<u8>>(), hashed_loads = List.filled(workers, 0)
-  for key, records in counts.tallies {
-    invariant every found in heavy_keys { is_heavy(counts, found, threshold, copy_cost) }
+fn Join.split_keys(self, threshold: Int) -> Split {
+  claim every key in result.heavy { is_heavy(@counts, key, threshold, @copy_cost) }
 
-    key_load = load(records, copy_cost)
-    if key_load >= threshold {
-      heavy_keys.push(key)
+  var heavy = List<List<u8>>(), hashed = List.filled(@workers, Usage {})
+  for key, records in @counts.tallies {
+    invariant every found in heavy { is_heavy(@counts, found, threshold, @copy_cost) }
+
+    size = Usage.of(records, @copy_cost)
+    if size.load >= threshold {
+      heavy.push(key)
     } else {
-      hashed_loads[hashed_worker(key, workers, seed)] += key_load
+      worker = hashed_worker(key, @workers, @seed)
+      hashed[worker] = hashed[worker].plus(size)
     }
   }
 
   // The plan mustn't depend on the order in which the keys were counted.
-  heavy_keys.sort()
+  heavy.sort()
 
-  placement = balance(heavy_keys.map(key => counts.of(key)), hashed_loads, copy_cost)
+  Split { heavy, hashed }
+}
+
+fn Join.tile_heavy_keys(self, threshold: Int) -> Routing {
+  Split { heavy, hashed } = @split_keys(threshold)
+  hashed_loads = hashed.map(used => used.load)
+  @routing_for(heavy, balance(heavy.map(key => @counts.of(key)), hashed_loads, @copy_cost).tiles)
+}
+
+fn Join.routing_for(self, keys: [List<u8>], tiles: [List<List<Int>>]) -> Routing {
+  claim result.workers == @workers and result.seed == @seed
+  claim every key, _ in result.grids { keys.has(key) }
 
   var grids = Map<List<u8>, Grid>()
-  for at, key in heavy_keys {
-    invariant every tiled, _ in grids { is_heavy(counts, tiled, threshold, copy_cost) }
+  for at, key in keys {
+    invariant every tiled, _ in grids { keys.has(tiled) }
 
-    grids[key] = Grid.of(placement.tiles[at]) else panic("a key's tiles are on different workers")
+    grids[key] = Grid.of(tiles[at]) else panic("a key's tiles are on different workers")
   }
 
-  Routing.of(workers, seed, grids) else panic("tiles are only placed on workers that exist")
+  Routing.of(@workers, @seed, grids) else panic("tiles are only placed on workers that exist")
 }

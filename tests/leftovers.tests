@@ -46,18 +46,32 @@ test "nothing is copied if no key is left over" {
 // The slow model. Every worker takes the same number of whole keys. Each key that's left over is
 // cut into the grid with the lightest largest tile that fits an equal group of the workers.
 fn plain_peak(keys: Int, left: Int, right: Int, workers: Int, copy_cost: Int) -> Int {
-  whole_keys = keys / workers * load_of(left, right, copy_cost)
-  if keys % workers == 0 { return whole_keys }
+  plain_peak_and_need(keys, left, right, workers, copy_cost).0
+}
+
+// If several grids have equally light tiles, this takes the one with the lowest need.
+fn plain_peak_and_need(
+  keys: Int,
+  left: Int,
+  right: Int,
+  workers: Int,
+  copy_cost: Int,
+) -> (Int, Int) {
+  whole_load = keys / workers * load_of(left, right, copy_cost)
+  whole_need = keys / workers * (left + right)
+  if keys % workers == 0 { return (whole_load, whole_need) }
 
   group = workers / (keys % workers)
-  var lightest = Int.max_value()
+  var lightest = (Int.max_value(), 0)
   for rows in 1..=group {
     for columns in 1..=group / rows {
-      lightest = min(lightest, load_of(left.ceil_div(rows), right.ceil_div(columns), copy_cost))
+      (height, width) = (left.ceil_div(rows), right.ceil_div(columns))
+      tile = (load_of(height, width, copy_cost), height + width)
+      if tile < lightest { lightest = tile }
     }
   }
 
-  whole_keys + lightest
+  (whole_load + lightest.0, whole_need + lightest.1)
 }
 
 fn load_of(left: Int, right: Int, copy_cost: Int) -> Int {
@@ -93,6 +107,43 @@ test "that holds for any number left over, even if the keys are tiny, lopsided o
     for keys in 0..=3 * workers {
       peak = plan(alike_counts(keys, left, right), workers, copy_cost).forecast.peak_load()
       expect peak * 100 <= plain_peak(keys, left, right, workers, copy_cost) * 105
+    }
+  }
+}
+
+test "with a limit, a key that's left over is shared out and the others stay whole" {
+  expect plain_peak_and_need(33, 100_000, 100_000, 32, 1) == (10_312_975_000, 237_500)
+
+  made = plan(alike_counts(33, 100_000, 100_000), 32, 1, record_limit: 250_000)
+  expect made.need <= 250_000 and made.forecast.peak_load() <= 10_828_623_750
+}
+
+test "a limit from 5% above the plain plan's need is planned, within 5% of its peak" (
+  keys: Keys,
+  left: u16,
+  right: u16,
+  workers: Workers,
+  copy_cost: u16,
+  extra_percent: u8,
+  seed: u64,
+) {
+  (peak, need) = plain_peak_and_need(keys, left, right, workers, copy_cost)
+  for percent in [105, 105 + Int(extra_percent)] {
+    limit = (need * percent).ceil_div(100)
+    made = plan(alike_counts(keys, left, right), workers, copy_cost, 0, seed, limit)
+    expect made.need <= limit and made.forecast.peak_load() * 100 <= peak * 105
+  }
+}
+
+test "that limit is enough for any number left over, even if the keys are tiny or lopsided" {
+  (left, right) = each((1, 1), (3, 2), (1, 50), (0, 7), (100, 100), (5000, 30), (9999, 9999))
+  copy_cost = each(0, 30, 10_000)
+  for workers in [1, 2, 3, 7, 12] {
+    for keys in 0..=3 * workers {
+      (peak, need) = plain_peak_and_need(keys, left, right, workers, copy_cost)
+      limit = (need * 105).ceil_div(100)
+      made = plan(alike_counts(keys, left, right), workers, copy_cost, record_limit: limit)
+      expect made.need <= limit and made.forecast.peak_load() * 100 <= peak * 105
     }
   }
 }

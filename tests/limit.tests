@@ -1,7 +1,7 @@
 // A limit on each worker's records is either kept or refused.
 
 import skewjoin { Counts, Plan, PlanError, plan }
-import ../helpers { KeyNumber, Workers, counts_of, numbered_counts }
+import ../helpers { KeyNumber, Workers, counts_of, numbered_counts, zipf_counts }
 
 fn flooded_counts() -> Counts {
   counts_of([("hot", 100_000, 100_000), ("null", 100_000_000, 0)])
@@ -96,4 +96,11 @@ test "every limit from the least up is kept, and every lower one is refused" (
     expect unlimited.need > limit or made == unlimited
     expect hashed.need > limit or made.forecast.peak_load() <= hashed.forecast.peak_load()
   }
+}
+
+test "a lower limit on Zipf-distributed keys costs some balance" {
+  counts = zipf_counts()
+  (limit, allowed) = each((250_000, 2_840_000_000), (185_000, 3_570_000_000))
+  made = plan(counts, 64, 10, record_limit: limit)
+  expect made.need <= limit and made.forecast.peak_load() <= allowed
 }

@@ -9,7 +9,7 @@ import ./grid { Grid }
 import ./need { SenderCount, Usage, largest_need, max_senders }
 import ./packing { Packer }
 import ./routing { Routing, WorkerCount, hashed_worker }
-import ./work { CopyCost, checked_load, exact_load }
+import ./work { CopyCost, checked_load, exact_load, load }
 
 // By default, a key is heavy if this many like it would fill a worker. Hashing evens out keys that
 // are smaller than that, and there can be at most this many heavy keys for each worker.
@@ -90,7 +90,7 @@ pub fn plan(
   if senders < 1 or senders > max_senders { fail :senders_out_of_range }
 
   join = Join { counts, workers, copy_cost, seed, senders }
-  threshold = heavy_threshold else default_threshold(total, workers)
+  threshold = heavy_threshold else heavy_part(total, workers)
   hashed = join.hashed_plan(threshold)
   tiled = join.plan_for(join.tile_heavy_keys(threshold), hashed)
 
@@ -99,7 +99,8 @@ pub fn plan(
   limit = record_limit else return unlimited
   if unlimited.need <= limit { return unlimited }
 
-  join.plan_within(limit, unlimited, hashed)
+  lowered = heavy_threshold else join.threshold_for_floods(threshold)
+  join.plan_within(limit, unlimited, Plan { ..hashed, heavy_threshold: lowered })
 }
 
 // Plans for a limit that the plan without one doesn't fit.
@@ -162,11 +163,26 @@ fn total_load(counts: Counts, copy_cost: CopyCost) -> Count? {
   total
 }
 
-fn default_threshold(total: Count, workers: WorkerCount) -> Int {
+// Returns the least part of a total, of load or of records, that makes a key heavy by default.
+fn heavy_part(total: Count, workers: WorkerCount) -> Int {
   claim result * heavy_keys_per_worker * workers >= max(total, 1)
   claim (result - 1) * heavy_keys_per_worker * workers < max(total, 1)
 
   max(total.ceil_div(workers).ceil_div(heavy_keys_per_worker), 1)
+}
+
+// A flood of records with no partners can be light in load, and still fill a worker. Returns the
+// highest threshold, up to `threshold`, at which each key that has many of the records is heavy.
+fn Join.threshold_for_floods(self, threshold: Int) -> Int {
+  tallies = @counts.tallies.values()
+  many = heavy_part(tallies.sum(records => records.left + records.right), @workers)
+
+  var lowered = threshold
+  for records in tallies {
+    if records.left + records.right >= many { lowered = min(lowered, load(records, @copy_cost)) }
+  }
+
+  lowered
 }
 
 spec fn is_heavy(counts: Counts, key: [u8], threshold: Int, copy_cost: Int) -> Bool {

@@ -103,4 +103,52 @@ test "a lower limit on Zipf-distributed keys costs some balance" {
   (limit, allowed) = each((250_000, 2_840_000_000), (185_000, 3_570_000_000))
   made = plan(counts, 64, 10, record_limit: limit)
   expect made.need <= limit and made.forecast.peak_load() <= allowed
+  expect try least_limit(() => plan(counts, 64, 10, record_limit: 100_000)) <= 175_000
+}
+
+test "the default threshold is lowered to make a flood heavy, and one that's given stands" {
+  counts = counts_of([("hot", 1_000_000, 1_000_000), ("null", 10_000_000, 0)])
+  made = plan(counts, 200, 1, record_limit: 250_000)
+  expect made.need <= 250_000 and made.heavy_threshold == 20_000_000
+  expect made.forecast.peak_load() <= 5_250_000_000
+
+  least = try least_limit(() => plan(counts, 200, 1, 78_126_875, record_limit: 250_000))
+  expect 10_000_000 <= least <= 10_150_000
+}
+
+test "it's lowered for a key with 1/64 of an even share of the records, and no further" {
+  // There are 256,000 records for 4 workers, and "none" has none of them.
+  counts = counts_of([
+    ("hot", 20_000, 20_000),
+    ("null", 214_001, 0),
+    ("at", 0, 1000),
+    ("under", 999, 0),
+    ("none", 0, 0),
+  ])
+
+  made = plan(counts, 4, 2, record_limit: 100_000)
+  expect made.heavy_threshold == 3000
+  expect Set.of(made.routing.grids.keys().map(key => key.utf8_lossy()))
+    == Set.of(["hot", "null", "at"].map(key => "{key}"))
+}
+
+test "the threshold is the highest that makes every key with many records heavy" (
+  rows: List<(KeyNumber, u8, u8)>,
+  workers: Workers,
+  copy_cost: u8,
+) {
+  counts = numbered_counts(rows)
+  unlimited = plan(counts, workers, copy_cost)
+  least = least_limit(() => plan(counts, workers, copy_cost, record_limit: 0)) else 0
+
+  var expected = unlimited.heavy_threshold
+  total = rows.sum(((_, left, right)) => Int(left) + right)
+  for _, key in counts.tallies {
+    records = key.left + key.right
+    if least < unlimited.need and records > 0 and records * 64 * workers >= total {
+      expected = min(expected, key.left * key.right + records * (1 + Int(copy_cost)))
+    }
+  }
+
+  expect plan(counts, workers, copy_cost, record_limit: least).heavy_threshold == expected
 }

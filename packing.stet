@@ -3,20 +3,48 @@
 import ./counts { Tally }
 import ./need { SenderCount, Usage, spare_room }
 import ./queue { Queue }
-import ./tiling { copy_count, narrowest_shapes }
+import ./tiling { choose_shape, copy_count, largest_tile_load, narrowest_shapes }
 import ./work { CopyCost, Shape }
 
-// `number` is the key's place among the heavy keys, and `size` is what it takes up if it's whole.
-data HeavyKey { number: Int, records: Tally, size: Usage }
+// Each tactic gets this many tries at a budget.
+const tries = 4
+
+// No one way of packing suits every join. A key that's spread has tiles of 1/`parts` of an even
+// share.
+table Tactic     | parts: Int {
+  fewest_copies  | 2
+
+  // This starts with the lopsided keys spread, which costs few copies.
+  lopsided_first | 64
+
+  // This leaves the most workers for the keys to come, which the rule on the plain plan relies on.
+  fewest_tiles   | 16
+}
+
+data HeavyKey {
+  // Its place among the heavy keys.
+  number: Int,
+  records: Tally,
+
+  // What it takes up if it's whole.
+  size: Usage,
+
+  // Whether copying its smaller side to every worker would add less than a quarter to its records.
+  is_lopsided: Bool,
+}
 
 pub type Packer {
-  // Keys whose loads are within a factor of 2, and whose records are too. The heaviest come first.
+  // In a class, the keys' loads are within a factor of 2, and so are their records, and all are
+  // lopsided or none. The heaviest come first.
   classes: List<List<HeavyKey>>,
 
   // What the light keys have already put on each worker.
   hashed: [Usage],
   copy_cost: CopyCost,
   senders: SenderCount,
+
+  // An even share of the whole join, with no copies.
+  share: Usage,
 
   // No packing has a lower peak load than this, or a lower need.
   pub readonly floor: Usage,
@@ -32,12 +60,15 @@ pub fn Packer.new(
   require hashed.size >= 1
 
   var keys = List.filled_by(heavy.size, number => {
-    HeavyKey { number, records: heavy[number], size: Usage.of(heavy[number], copy_cost) }
+    records = heavy[number]
+    size = Usage.of(records, copy_cost)
+    is_lopsided = min(records.left, records.right) < size.need.ceil_div(4 * hashed.size)
+    HeavyKey { number, records, size, is_lopsided }
   })
 
   keys.sort_by_int(key => -key.size.load)
-  keys.sort_by_int(key => -size_class(key.size))
-  classes = keys.chunks_by(key => size_class(key.size)).map(class => copy class)
+  keys.sort_by_int(key => -key.class())
+  classes = keys.chunks_by(key => key.class()).map(class => copy class)
 
   share = Usage {
     load: (hashed.sum(used => used.load) + keys.sum(key => key.size.load)).ceil_div(hashed.size),
@@ -51,10 +82,12 @@ pub fn Packer.new(
     need: max(max(share.need, for_pairs), hashed.map(used => used.need).max() else 0),
   }
 
-  Packer { classes, hashed, copy_cost, senders, floor }
+  Packer { classes, hashed, copy_cost, senders, share, floor }
 }
 
-fn size_class(size: Usage) -> Int { size.load.bit_width() * 64 + size.need.bit_width() }
+fn HeavyKey.class(self) -> Int {
+  (@size.load.bit_width() * 64 + @size.need.bit_width()) * 2 + Int(@is_lopsided)
+}
 
 pub type Packing {
   budget: Usage,
@@ -74,45 +107,73 @@ pub fn Packing.peak(self) -> Usage {
   })
 }
 
-// How to choose among the shapes that fit.
-type Preference = fewest_copies | fewest_tiles
-
-// Each key stays whole while there's room, and is otherwise cut no more than it must be. Returns
-// none if that leaves a key that doesn't fit.
+// Returns none if no tactic makes the keys fit.
+//
+// A key stays whole while there's room, and is otherwise cut no more than it must be. That can
+// fill some workers' time and others' memory, and leave no place for a later key. Then the next try
+// starts by spreading that key's class thinly, and fits the others around it.
 pub fn Packer.pack(self, budget: Usage) -> Packing? {
   if not @hashed.all(used => used.is_within(budget)) { return none }
 
-  @pack_with(:fewest_copies, budget) else @pack_with(:fewest_tiles, budget)
+  for tactic in Tactic.all {
+    var is_spread = @classes.map(class => tactic is :lopsided_first and class[0].is_lopsided)
+    for _ in 0..tries {
+      match @try_to_pack(budget, tactic, is_spread) {
+        :packed(packing) => return packing
+        :stuck_at(class) => if replace(edit is_spread[class], true) { break }
+      }
+    }
+  }
+
+  none
 }
 
-fn Packer.pack_with(self, preference: Preference, budget: Usage) -> Packing? {
+type Try = packed(Packing) | stuck_at(Int)
+
+fn Packer.try_to_pack(self, budget: Usage, tactic: Tactic, is_spread: [Bool]) -> Try {
   var packing = Packing {
     budget,
     rooms: @hashed.map(used => budget.minus(used)),
     tiles: List.filled(@classes.sum(class => class.size), List<List<Int>>()),
   }
 
-  for class in @classes {
-    var queue = Queue.new(packing.rooms, class[0].size)
-    for key in class {
-      if not @place(key, preference, edit queue, edit packing) { return none }
+  for class in List
+      .filled_by(@classes.size, class => class)
+      .sorted_by(class => not is_spread[class]) {
+    keys = @classes[class]
+    var queue = Queue.new(packing.rooms, keys[0].size)
+    for key in keys {
+      tile_limit = if is_spread[class] { @spread_tile_load(key, tactic) } else { budget.load }
+      if not @place(key, tile_limit, tactic, edit queue, edit packing) { return :stuck_at(class) }
     }
   }
 
-  packing
+  :packed(packing)
 }
 
-// Returns false if the key doesn't fit however it's cut.
+// Returns the load of a tile that has the tactic's part of an even share, of the load or of the
+// records, or as near to that as the key can be cut.
+fn Packer.spread_tile_load(self, key: HeavyKey, tactic: Tactic) -> Int {
+  by_records = i128(key.size.load) * @share.need / max(key.size.need, 1)
+  wanted = Int(min(by_records, @share.load)) / tactic.parts
+  if key.size.load <= wanted { return wanted }
+
+  shape = choose_shape(key.records, wanted, @hashed.size, @copy_cost)
+  max(wanted, largest_tile_load(shape, key.records, @copy_cost))
+}
+
+// No tile's load may be over `tile_limit`. Returns false if the key doesn't fit however it's cut.
 fn Packer.place(
   self,
   key: HeavyKey,
-  preference: Preference,
+  tile_limit: Int,
+  tactic: Tactic,
   edit queue: Queue,
   edit packing: Packing,
 ) -> Bool {
   // `least_rooms[i]` is the room that all of `workers[..=i]` have.
   var workers = List<Int>(), least_rooms = List<Usage>(), chosen: Shape? = none
-  var least = packing.budget
+  var least = Usage { ..packing.budget, load: tile_limit }
   while chosen is none and workers.size < packing.rooms.size {
     // Each try has twice the workers of the last, so a key with few tiles only looks at a few.
     for _ in 0..max(workers.size, 1) {
@@ -123,7 +184,7 @@ fn Packer.place(
       least_rooms.push(least)
     }
 
-    chosen = @shape_within(least_rooms, key.records, preference)
+    chosen = @shape_within(least_rooms, key.records, tactic)
   }
 
   shape = chosen else return false
@@ -141,12 +202,7 @@ fn Packer.place(
   true
 }
 
-fn Packer.shape_within(
-  self,
-  least_rooms: [Usage],
-  records: Tally,
-  preference: Preference,
-) -> Shape? {
+fn Packer.shape_within(self, least_rooms: [Usage], records: Tally, tactic: Tactic) -> Shape? {
   fitting = narrowest_shapes(records, least_rooms.size, shape => {
     @tile_size(records, shape, 0, 0).is_within(least_rooms[shape.rows * shape.columns - 1])
   })
@@ -154,7 +210,7 @@ fn Packer.shape_within(
   fitting.min_by(shape => {
     tiles = i128(shape.rows * shape.columns)
     copies = copy_count(shape, records) + tiles * spare_room(shape, @senders)
-    if preference is :fewest_tiles { (tiles, copies) } else { (copies, tiles) }
+    if tactic is :fewest_tiles { (tiles, copies) } else { (copies, tiles) }
   })
 }
 

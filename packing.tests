@@ -18,6 +18,11 @@ test "a flood goes to the worker with room for records, and a dense key to the o
   expect packing.peak() == Usage { load: 9500, need: 1000 }
 }
 
+test "keys that leave no place for the next are spread" {
+  packer = Packer.new(List.filled(2, Tally { left: 150 }), idle[..3], 0, 1)
+  expect packer.pack(Usage { load: 100, need: 100 })?.tiles == List.filled(2, [[0], [1], [2]])
+}
+
 test "nothing fits if the light keys are over the budget" {
   packer = Packer.new([], [Usage { load: 5, need: 5 }], 0, 1)
   expect packer.pack(each(Usage { load: 4, need: 5 }, Usage { load: 5, need: 4 })) is none

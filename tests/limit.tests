@@ -13,6 +13,19 @@ test "if the plan without a limit fits, it's the one that's given" {
   expect plan(Counts.new(), 4, 1, record_limit: 0).need == 0
 }
 
+test "a flood and a hot key are both shared among all of the workers" {
+  made = plan(flooded_counts(), 200, 1, record_limit: 600_000)
+  expect made.need <= 600_000 and made.forecast.peak_load() <= 53_580_000
+}
+
+test "the least limit for a flood is near an even share, whichever limit was tried" {
+  counts = flooded_counts()
+  least = try least_limit(() => plan(counts, 200, 1, record_limit: 500_000))
+  expect 501_000 <= least <= 530_000
+  expect plan(counts, 200, 1, record_limit: least).need <= least
+  expect plan(counts, 200, 1, record_limit: each(least - 1, 0)) fails PlanError.limit_too_low(least)
+}
+
 test "the least limit leaves room for the senders" {
   counts = counts_of([("hot", 1000, 1000)])
   (senders, least) = each((1, 1000), (10, 1020))

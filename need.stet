@@ -24,6 +24,11 @@ pub fn Usage.minus(self, other: Usage) -> Usage {
   Usage { load: @load - other.load, need: @need - other.need }
 }
 
+// Returns the most that's within both.
+pub fn Usage.common(self, other: Usage) -> Usage {
+  Usage { load: min(@load, other.load), need: min(@need, other.need) }
+}
+
 pub fn Usage.is_within(self, room: Usage) -> Bool { @load <= room.load and @need <= room.need }
 
 // Returns the room that each of a grid's tiles needs beyond its forecast. Senders don't coordinate,

@@ -9,6 +9,9 @@ import ./work { CopyCost, Shape }
 // Each tactic gets this many tries at a budget.
 const tries = 4
 
+// An even share is this many handfuls of tiny keys.
+const handfuls = 64
+
 // No one way of packing suits every join. A key that's spread has tiles of 1/`parts` of an even
 // share.
 table Tactic     | parts: Int {
@@ -95,8 +98,14 @@ pub type Packing {
   // How much of the budget each worker has left.
   rooms: List<Usage>,
 
-  // For each key, the worker of each of its tiles, by row and then by column.
-  pub readonly tiles: List<List<List<Int>>>,
+  // By each key's number. Most keys stay whole, and a grid for each would make every try slow.
+  whole_workers: List<Int>,
+  cut_tiles: Map<Int, List<List<Int>>> = Map(),
+}
+
+// Returns, for each key, the worker of each of its tiles, by row and then by column.
+pub fn Packing.tiles(self) -> List<List<List<Int>>> {
+  List.filled_by(@whole_workers.size, key => @cut_tiles.get(key) else [[@whole_workers[key]]])
 }
 
 // Returns the highest load and the highest need, which may be on different workers.
@@ -134,21 +143,47 @@ fn Packer.try_to_pack(self, budget: Usage, tactic: Tactic, is_spread: [Bool]) ->
   var packing = Packing {
     budget,
     rooms: @hashed.map(used => budget.minus(used)),
-    tiles: List.filled(@classes.sum(class => class.size), List<List<Int>>()),
+    whole_workers: List.filled(@classes.sum(class => class.size), 0),
   }
 
   for class in List
       .filled_by(@classes.size, class => class)
       .sorted_by(class => not is_spread[class]) {
-    keys = @classes[class]
-    var queue = Queue.new(packing.rooms, keys[0].size)
-    for key in keys {
+    var keys = @classes[class][..], queue = Queue.new(packing.rooms, keys[0].size)
+    while keys.first() is some(key) {
       tile_limit = if is_spread[class] { @spread_tile_load(key, tactic) } else { budget.load }
-      if not @place(key, tile_limit, tactic, edit queue, edit packing) { return :stuck_at(class) }
+      if key.size.load <= tile_limit and key.size.is_within(packing.rooms[queue.first()]) {
+        keys = keys[@place_whole(keys, edit queue, edit packing)..]
+      } else if @place_cut(key, tile_limit, tactic, edit queue, edit packing) {
+        keys = keys[1..]
+      } else {
+        return :stuck_at(class)
+      }
     }
   }
 
   :packed(packing)
+}
+
+// Gives the first key to the first worker, and returns how many keys it took. Tiny keys go a
+// handful at a time, since there may be millions of them.
+fn Packer.place_whole(self, keys: [HeavyKey], edit queue: Queue, edit packing: Packing) -> Size {
+  worker = queue.first()
+  edit room = packing.rooms[worker]
+  handful = room.common(Usage { load: @share.load / handfuls, need: @share.need / handfuls })
+
+  var taken = Usage {}, count = 0
+  for key in keys {
+    if count > 0 and not taken.plus(key.size).is_within(handful) { break }
+
+    taken = taken.plus(key.size)
+    count += 1
+    packing.whole_workers[key.number] = worker
+  }
+
+  room = room.minus(taken)
+  queue.update_first(room)
+  count
 }
 
 // Returns the load of a tile that has the tactic's part of an even share, of the load or of the
@@ -163,7 +198,7 @@ fn Packer.spread_tile_load(self, key: HeavyKey, tactic: Tactic) -> Int {
 }
 
 // No tile's load may be over `tile_limit`. Returns false if the key doesn't fit however it's cut.
-fn Packer.place(
+fn Packer.place_cut(
   self,
   key: HeavyKey,
   tile_limit: Int,
@@ -178,8 +213,7 @@ fn Packer.place(
     // Each try has twice the workers of the last, so a key with few tiles only looks at a few.
     for _ in 0..max(workers.size, 1) {
       worker = queue.pop() else break
-      room = packing.rooms[worker]
-      least = Usage { load: min(least.load, room.load), need: min(least.need, room.need) }
+      least = least.common(packing.rooms[worker])
       workers.push(worker)
       least_rooms.push(least)
     }
@@ -196,7 +230,7 @@ fn Packer.place(
     }
   }
 
-  packing.tiles[key.number] = tiles
+  packing.cut_tiles[key.number] = tiles
   for worker in workers { queue.push(worker, packing.rooms[worker]) }
 
   true

@@ -4,9 +4,9 @@ const idle = [Usage {}; 9]
 
 test "a key stays whole if it fits, and is cut if either its load or its records don't" {
   packer = Packer.new([Tally { left: 100, right: 10 }], idle, 0, 1)
-  expect packer.pack(Usage { load: 1110, need: 110 })?.tiles == [[[0]]]
-  expect packer.pack(Usage { load: 1109, need: 110 })?.tiles == [[[0], [1]]]
-  expect packer.pack(Usage { load: 1110, need: 59 })?.tiles == [[[0], [1], [2]]]
+  expect packer.pack(Usage { load: 1110, need: 110 })?.tiles() == [[[0]]]
+  expect packer.pack(Usage { load: 1109, need: 110 })?.tiles() == [[[0], [1]]]
+  expect packer.pack(Usage { load: 1110, need: 59 })?.tiles() == [[[0], [1], [2]]]
   expect packer.pack(Usage { load: 1110, need: 21 }) is none
 }
 
@@ -14,13 +14,21 @@ test "a flood goes to the worker with room for records, and a dense key to the o
   hashed = [Usage { load: 9000, need: 100 }, Usage { load: 900, need: 900 }]
   heavy = [Tally { left: 500 }, Tally { left: 50, right: 50 }]
   packing = try Packer.new(heavy, hashed, 0, 1).pack(Usage { load: 10_000, need: 1000 })
-  expect packing.tiles == [[[0]], [[1]]]
+  expect packing.tiles() == [[[0]], [[1]]]
   expect packing.peak() == Usage { load: 9500, need: 1000 }
 }
 
 test "keys that leave no place for the next are spread" {
   packer = Packer.new(List.filled(2, Tally { left: 150 }), idle[..3], 0, 1)
-  expect packer.pack(Usage { load: 100, need: 100 })?.tiles == List.filled(2, [[0], [1], [2]])
+  expect packer.pack(Usage { load: 100, need: 100 })?.tiles() == List.filled(2, [[0], [1], [2]])
+}
+
+test "tiny keys go a handful at a time, and still fill every gap" {
+  packer = Packer.new(List.filled(3000, Tally { left: 1 }), idle[..3], 0, 1)
+  packing = try packer.pack(Usage { load: 1000, need: 1000 })
+  workers = packing.tiles().map(tiles => tiles[0][0])
+  expect workers[..16] == List.filled(15, 0) + [1]
+  expect [0, 1, 2].all(worker => workers.count(other => other == worker) == 1000)
 }
 
 test "nothing fits if the light keys are over the budget" {
@@ -48,7 +56,7 @@ test "a packing puts no worker over its budget, and gives its true peak" (
 
   packing = Packer.new(heavy, hashed, copy_cost, senders).pack(budget) else return
   for number, records in heavy {
-    grid = Grid.of(packing.tiles[number]) else panic("a key's tiles are on different workers")
+    grid = Grid.of(packing.tiles()[number]) else panic("a key's tiles are on different workers")
     (rows, columns) = (grid.rows(), grid.columns())
     expect rows <= max(records.left, 1) and columns <= max(records.right, 1)
     for row, workers in grid.tiles {

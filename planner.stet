@@ -121,7 +121,7 @@ fn Join.plan_within(self, limit: Int, unlimited: Plan, take hashed: Plan) -> Pla
 
   fast = fastest(packer, limit, unlimited.forecast.peak_load(), to_beat)
   best = (fast else tight) else return hashed
-  packed = @plan_for(@routing_for(split.heavy, best.tiles), hashed)
+  packed = @plan_for(@routing_for(split.heavy, best.tiles()), hashed)
   if packed.need > limit { panic("each tile goes to a worker that has room for it") }
 
   if hashed.need <= limit and not beats_hashing(packed) { hashed } else { packed }

@@ -19,6 +19,16 @@ pub fn Queue.new(rooms: [Usage], sample: Usage) -> Queue {
   Queue { load_per_record, waiting: Heap.of(workers, has_more_capacity) }
 }
 
+pub fn Queue.first(self) -> Int {
+  @waiting.peek()?.number else panic("there's at least one worker")
+}
+
+// Moves the first worker to its place, now that it has this much room.
+pub fn Queue.update_first(edit self, room: Usage) {
+  worker = Worker { capacity: capacity(room, @load_per_record), number: @first() }
+  @waiting.replace_first(worker, has_more_capacity)
+}
+
 pub fn Queue.pop(edit self) -> Int? { @waiting.pop(has_more_capacity)?.number }
 
 pub fn Queue.push(edit self, number: Int, room: Usage) {

@@ -24,8 +24,7 @@ pub fn place(cuts: [Cut], start_loads: [Int], copy_cost: CopyCost) -> Placement 
   require cuts.all(cut => cut.shape.columns <= start_loads.size / cut.shape.rows)
 
   var waiting = queue_workers(start_loads)
-  var order = List.filled_by(cuts.size, at => at)
-  order.sort_by_int(at => -largest_tile_load(cuts[at].shape, cuts[at].records, copy_cost))
+  order = heaviest_first(cuts.map(cut => largest_tile_load(cut.shape, cut.records, copy_cost)))
 
   var tiles = List.filled(cuts.size, List<List<Int>>())
   for at in order { tiles[at] = place_cut(cuts[at], edit waiting, copy_cost) }
@@ -47,8 +46,7 @@ pub fn place_within(
   claim if result is some(placement) { placement.peak_load <= ceiling }
 
   var waiting = queue_workers(start_loads)
-  var order = List.filled_by(heavy.size, at => at)
-  order.sort_by_int(at => -load(heavy[at], copy_cost))
+  order = heaviest_first(heavy.map(records => load(records, copy_cost)))
 
   var tiles = List.filled(heavy.size, List<List<Int>>())
   for at in order {
@@ -82,6 +80,13 @@ fn shape_within(
   shape
 }
 
+// Returns the loads' positions, heaviest first.
+fn heaviest_first(loads: [Int]) -> List<Int> {
+  var order = List.filled_by(loads.size, at => (-loads[at], at))
+  order.sort_by_int(item => item.0)
+  order.map(item => item.1)
+}
+
 fn queue_workers(loads: [Int]) -> Heap<Worker> {
   Heap.of(
     List.filled_by(loads.size, number => Worker { load: loads[number], number }),
@@ -95,6 +100,17 @@ fn peak_load(workers: Heap<Worker>) -> Int {
 
 fn place_cut(cut: Cut, edit waiting: Heap<Worker>, copy_cost: CopyCost) -> List<List<Int>> {
   Shape { rows, columns } = cut.shape
+
+  // With a low threshold, there may be a million whole keys to place on every try.
+  if rows * columns == 1 and waiting.peek() is some(worker) {
+    number = worker.number
+    waiting.replace_first(
+      Worker { number, load: worker.load + load(cut.records, copy_cost) },
+      is_less_busy,
+    )
+    return [[number]]
+  }
+
   var largest_first = List.filled_by(rows * columns, at => {
     (row, column) = (at / columns, at % columns)
     (load(cut.shape.tile(cut.records, row, column), copy_cost), row, column)

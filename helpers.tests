@@ -1,4 +1,5 @@
-import ./counts { Counts }
+import ./counts { Count, Counts }
+import ./planner { Plan, PlanError }
 
 // With few keys, generated rows often share one.
 pub type KeyNumber = Int where 0 <= it <= 11
@@ -45,4 +46,25 @@ pub fn zipf_counts() -> Counts {
   }
 
   counts
+}
+
+// Returns the counts of these rows, leaving out any that would make the join's load too large.
+pub fn counts_that_fit(rows: [(Count, Count)], copy_cost: Count) -> Counts {
+  var counts = Counts.new(), total: i128 = 0
+  for at, (left, right) in rows {
+    more = i128(left) * right + min(i128(left) + right, 1 << 63) * (i128(copy_cost) + 1)
+    if more > Int.max_value() - total { continue }
+
+    total += more
+    counts.add(:left, "{at}", left)
+    counts.add(:right, "{at}", right)
+  }
+
+  counts
+}
+
+// Returns the least limit that a call is refused with, or none if it's planned.
+pub fn least_limit(call: fn() -> Plan fails PlanError) -> Int? {
+  _ = call() catch :limit_too_low(least) { return least }
+  none
 }

@@ -91,21 +91,25 @@ pub fn plan(
 
   join = Join { counts, workers, copy_cost, seed, senders }
   threshold = heavy_threshold else heavy_part(total, workers)
-  hashed = join.hashed_plan(threshold)
-  tiled = join.plan_for(join.tile_heavy_keys(threshold), hashed)
-
-  // Placing is greedy, so on a small join the hash can be luckier.
-  unlimited = if beats_hashing(tiled) { tiled } else { hashed }
+  unlimited = join.unlimited_plan(threshold)
   limit = record_limit else return unlimited
   if unlimited.need <= limit { return unlimited }
 
-  lowered = heavy_threshold else join.threshold_for_floods(threshold)
-  join.plan_within(limit, unlimited, Plan { ..hashed, heavy_threshold: lowered })
+  join.plan_within(limit, heavy_threshold else join.threshold_for_floods(threshold), unlimited)
+}
+
+fn Join.unlimited_plan(self, threshold: Int) -> Plan {
+  hashed = @hashed_plan(threshold)
+  tiled = @plan_for(@tile_heavy_keys(threshold), hashed)
+
+  // Placing is greedy, so on a small join the hash can be luckier.
+  if beats_hashing(tiled) { tiled } else { hashed }
 }
 
 // Plans for a limit that the plan without one doesn't fit.
-fn Join.plan_within(self, limit: Int, unlimited: Plan, take hashed: Plan) -> Plan fails PlanError {
-  split = @split_keys(hashed.heavy_threshold)
+fn Join.plan_within(self, limit: Int, threshold: Int, unlimited: Plan) -> Plan fails PlanError {
+  hashed = @hashed_plan(threshold)
+  split = @split_keys(threshold)
   packer = Packer.new(split.heavy.map(key => @counts.of(key)), split.hashed, @copy_cost, @senders)
 
   // The least limit is settled without looking at the limit. A search within a lower one might be

@@ -1,4 +1,4 @@
-import ./helpers { KeyNumber, Workers, counts_of, numbered_counts }
+import ./helpers { KeyNumber, Workers, counts_of, counts_that_fit, numbered_counts }
 
 test "a heavy key is tiled, and a light one is hashed" {
   made = plan(counts_of([("hot", 1000, 1000), ("cold", 2, 3)]), workers: 4, copy_cost: 2)
@@ -60,17 +60,8 @@ test "any join whose load fits in an Int is planned" (
   copy_cost: Count,
   threshold: Count?,
 ) {
-  var key_counts = Counts.new(), total: i128 = 0
-  for at, (left, right) in rows {
-    // A row that would make the join too large is left out.
-    more = i128(left) * right + min(i128(left) + right, 1 << 63) * (i128(copy_cost) + 1)
-    if more > Int.max_value() - total { continue }
-
-    total += more
-    key_counts.add(:left, "{at}", left)
-    key_counts.add(:right, "{at}", right)
-  }
-
+  key_counts = counts_that_fit(rows, copy_cost)
+  total = key_counts.tallies.values().sum(records => work.load(records, copy_cost))
   made = plan(key_counts, workers, copy_cost, threshold)
   expect made.forecast.peak_load() <= made.peak_load_if_hashed <= total
   for key, grid in made.routing.grids {

@@ -6,7 +6,7 @@ import skewjoin {
   Assignment, Counts, Receiver, Router, Routing, SendersUnfinished, Side, Summary, Tally,
   UnknownSender, plan,
 }
-import ../helpers { KeyNumber, Workers, counts_of, numbered_counts }
+import ../helpers { KeyNumber, Workers, counts_of, least_limit, numbered_counts }
 
 data Record { id: Int, side: Side, key: Text }
 
@@ -361,4 +361,29 @@ test "if the counts are wrong, a worker gets more than the limit, and no record 
   expect inboxes.any(inbox => inbox.size > 1000)
   expect_hot_pairs(inboxes, 1_500_000)
   expect_unmatched_once(routing, records, 1)
+}
+
+test "under the least limit or one just above, the whole join is right and keeps within it" (
+  rows: Rows,
+  workers: Workers,
+  senders: Senders,
+  copy_cost: Few,
+  extra: Few,
+) {
+  records = records_of(rows)
+  counts = exact_counts(records)
+  least = least_limit(() => plan(counts, workers, copy_cost, record_limit: 0, senders: senders))
+  limit = (least else 0) + extra
+  made = plan(counts, workers, copy_cost, record_limit: limit, senders: senders)
+
+  inboxes = shuffle(made.routing, records, senders).inboxes
+  expect inboxes.all(inbox => inbox.size <= made.need <= limit)
+  expect inboxes.flat_map(inbox => nested_loop_join(inbox)).sorted() == nested_loop_join(records)
+  expect_unmatched_once(made.routing, records, senders)
+
+  for worker, inbox in shuffle(made.routing, records, 1).inboxes {
+    pairs = nested_loop_join(inbox).size
+    load = pairs + inbox.size * (1 + copy_cost)
+    expect made.forecast.workers[worker] == Assignment { received: tally(inbox), pairs, load }
+  }
 }

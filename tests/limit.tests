@@ -1,7 +1,9 @@
 // A limit on each worker's records is either kept or refused.
 
-import skewjoin { Counts, Plan, PlanError, plan }
-import ../helpers { KeyNumber, Workers, counts_of, numbered_counts, zipf_counts }
+import skewjoin { Count, Counts, PlanError, plan }
+import ../helpers {
+  KeyNumber, Workers, counts_of, counts_that_fit, least_limit, numbered_counts, zipf_counts,
+}
 
 fn flooded_counts() -> Counts {
   counts_of([("hot", 100_000, 100_000), ("null", 100_000_000, 0)])
@@ -69,13 +71,8 @@ expect "{PlanError.negative_limit}" == "the limit on a worker's records can't be
 expect "{PlanError.limit_too_low(502_513)}"
   == "the limit on a worker's records must be at least 502,513"
 
-// Returns the least limit that a call is refused with, or none if it's planned.
-fn least_limit(call: fn() -> Plan fails PlanError) -> Int? {
-  _ = call() catch :limit_too_low(least) { return least }
-  none
-}
-
 type Senders = Int where 1 <= it <= 40
+type AnySenders = Int where 1 <= it <= 1_000_000
 type Percent = Int where 0 <= it <= 100
 
 test "every limit from the least up is kept, and every lower one is refused" (
@@ -164,4 +161,46 @@ test "the threshold is the highest that makes every key with many records heavy"
   }
 
   expect plan(counts, workers, copy_cost, record_limit: least).heavy_threshold == expected
+}
+
+test "the largest joins that fit in an Int are planned with their least limit" {
+  (left, right, copy_cost) = each(
+    (Int.max_value() - 9, 0, 0),
+    ((1 << 32) - 2, (1 << 31) - 1, 0),
+    (1, (1 << 62) - 9, 0),
+    (4, 3, Int.max_value() / 9 - 3),
+  )
+
+  counts = counts_of([("hot", left, right), ("cold", 1, 1), ("none", 0, 0)])
+  (workers, senders) = (each(1, 2, 50), each(1, 1_000_000))
+  least = try least_limit(() => plan(counts, workers, copy_cost, 0, 0, 0, senders))
+  expect plan(counts, workers, copy_cost, 0, 0, least, senders).need <= least
+}
+
+test "any join whose load fits in an Int is planned with its least limit" (
+  rows: List<(Count, Count)>,
+  workers: Workers,
+  copy_cost: Count,
+  threshold: Count?,
+  senders: AnySenders,
+) {
+  counts = counts_that_fit(rows, copy_cost)
+  least = least_limit(() => plan(counts, workers, copy_cost, threshold, 0, 0, senders)) else 0
+  made = plan(counts, workers, copy_cost, threshold, 0, least, senders)
+  expect made.need <= least
+  for key, grid in made.routing.grids {
+    records = counts.of(key)
+    expect grid.rows() <= max(records.left, 1) and grid.columns() <= max(records.right, 1)
+  }
+}
+
+test "the order of counting doesn't change the least limit or its plan" (
+  rows: List<(KeyNumber, u8, u8)>,
+  workers: Workers,
+) {
+  (forward, backward) = (numbered_counts(rows), numbered_counts(rows.reversed()))
+  least = least_limit(() => plan(forward, workers, 1, record_limit: 0))
+  expect least == least_limit(() => plan(backward, workers, 1, record_limit: 0))
+  expect plan(forward, workers, 1, record_limit: least)
+    == plan(backward, workers, 1, record_limit: least)
 }

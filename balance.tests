@@ -1,4 +1,5 @@
 import random
+import ./helpers { arrangements }
 import ./work { Shape }
 
 fn tile_counts(placement: Placement) -> List<Int> {
@@ -62,20 +63,6 @@ fn best_peak(heavy: [Tally], loads: [Int], copy_cost: Int) -> Int {
   }
 
   best
-}
-
-// Returns every list of `size` different workers.
-fn arrangements(workers: Int, size: Int) -> List<List<Int>> {
-  if size == 0 { return [[]] }
-
-  var all = List<List<Int>>()
-  for start in arrangements(workers, size - 1) {
-    for worker in 0..workers {
-      if not start.has(worker) { all.push(start + [worker]) }
-    }
-  }
-
-  all
 }
 
 test "on small joins, the peak is within a quarter of the best possible" {

@@ -68,3 +68,17 @@ pub fn least_limit(call: fn() -> Plan fails PlanError) -> Int? {
   _ = call() catch :limit_too_low(least) { return least }
   none
 }
+
+// Returns every list of `size` different workers.
+pub fn arrangements(workers: Int, size: Int) -> List<List<Int>> {
+  if size == 0 { return [[]] }
+
+  var all = List<List<Int>>()
+  for start in arrangements(workers, size - 1) {
+    for worker in 0..workers {
+      if not start.has(worker) { all.push(start + [worker]) }
+    }
+  }
+
+  all
+}

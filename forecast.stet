@@ -66,6 +66,21 @@ pub spec fn load_if_hashed(
   })
 }
 
+pub spec fn is_hashed_peak(
+  peak: Int,
+  keys: [KeyCount],
+  workers: WorkerCount,
+  seed: u64,
+  copy_cost: Int,
+) -> Bool {
+  (every worker in 0..workers {
+    load_if_hashed(keys, workers, seed, copy_cost, worker) <= peak
+  })
+    and any worker in 0..workers {
+      load_if_hashed(keys, workers, seed, copy_cost, worker) == peak
+    }
+}
+
 // A worker's load if it's sent these records, with each key's turns starting at 0.
 pub spec fn routed_load(routing: Routing, keys: [KeyCount], copy_cost: Int, worker: Int) -> Int {
   left = keys.sum(key => arrivals(routing, key, :left, worker))

@@ -42,7 +42,7 @@ pub type Packer {
   classes: List<List<HeavyKey>>,
 
   // What the light keys have already put on each worker.
-  hashed: [Usage],
+  hashed: List<Usage>,
   copy_cost: CopyCost,
   senders: SenderCount,
 
@@ -59,7 +59,6 @@ pub fn Packer.new(
   copy_cost: CopyCost,
   senders: SenderCount,
 ) -> Packer {
-  from hashed
   require hashed.size >= 1
 
   var keys = List.filled_by(heavy.size, number => {

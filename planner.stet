@@ -2,12 +2,15 @@
 // rest.
 
 import ./balance { balance }
-import ./counts { Count, Counts }
-import ./fitting { fastest, tightest }
-import ./forecast { Forecast, no_grids_is_hashing, predict }
+import ./counts { Count, Counts, Tally }
+import ./fitting
+import ./forecast { Forecast, is_hashed_peak, no_grids_is_hashing, predict }
 import ./grid { Grid }
-import ./need { SenderCount, Usage, largest_need, max_senders }
-import ./packing { Packer }
+import ./need {
+  SenderCount, Usage, is_largest_need, largest_need, max_senders, no_grids_needs_hashed_records,
+  is_hashed_need,
+}
+import ./packing { Packer, Packing }
 import ./routing { Routing, WorkerCount, hashed_worker }
 import ./work { CopyCost, checked_load, exact_load, load }
 
@@ -70,6 +73,29 @@ type Join {
   senders: SenderCount,
 }
 
+// Whether the plan is for this join and threshold, gives grids only to heavy keys, and has true
+// figures.
+spec fn Join.is_right(self, made: Plan, threshold: Int) -> Bool {
+  keys = @counts.tallies.entry_list()
+  made.heavy_threshold == threshold
+    and @can_use(made.routing, threshold)
+    and made.forecast.is_right(made.routing, keys, @copy_cost)
+    and is_largest_need(made.need, made.routing, keys, @senders)
+    and is_hashed_peak(made.peak_load_if_hashed, keys, @workers, @seed, @copy_cost)
+}
+
+spec fn Join.can_use(self, routing: Routing, threshold: Int) -> Bool {
+  routing.workers == @workers
+    and routing.seed == @seed
+    and every key, _ in routing.grids { is_heavy(@counts, key, threshold, @copy_cost) }
+}
+
+spec fn Join.is_hashing(self, made: Plan) -> Bool {
+  @is_right(made, made.heavy_threshold)
+    and made.forecast.peak_load() == made.peak_load_if_hashed
+    and is_hashed_need(made.need, @counts.tallies.entry_list(), @workers, @seed)
+}
+
 pub fn plan(
   counts: Counts,
   workers: Int,
@@ -95,10 +121,19 @@ pub fn plan(
   limit = record_limit else return unlimited
   if unlimited.need <= limit { return unlimited }
 
-  join.plan_within(limit, heavy_threshold else join.threshold_for_floods(threshold), unlimited)
+  // The least limit is settled without looking at the limit. A search within a lower one might be
+  // lucky, but then the caller couldn't tell which limits will be planned for.
+  lowered = heavy_threshold else join.threshold_for_floods(threshold)
+  fallbacks = join.fallbacks(lowered, unlimited.need)
+  if limit < fallbacks.least_limit { fail :limit_too_low(fallbacks.least_limit) }
+
+  join.plan_within(limit, fallbacks, unlimited.forecast.peak_load())
 }
 
 fn Join.unlimited_plan(self, threshold: Int) -> Plan {
+  claim @is_right(result, threshold)
+  claim result.forecast.peak_load() <= result.peak_load_if_hashed
+
   hashed = @hashed_plan(threshold)
   tiled = @plan_for(@tile_heavy_keys(threshold), hashed)
 
@@ -106,26 +141,53 @@ fn Join.unlimited_plan(self, threshold: Int) -> Plan {
   if beats_hashing(tiled) { tiled } else { hashed }
 }
 
-// Plans for a limit that the plan without one doesn't fit.
-fn Join.plan_within(self, limit: Int, threshold: Int, unlimited: Plan) -> Plan fails PlanError {
+// What there is to fall back on when the plan without a limit doesn't fit, and to search further
+// with.
+type Fallbacks {
+  hashed: Plan,
+  tightest: Packing?,
+  least_limit: Int,
+  heavy_keys: List<List<u8>>,
+  packer: Packer,
+}
+
+fn Join.fallbacks(self, threshold: Int, unlimited_need: Int) -> Fallbacks {
+  claim @is_hashing(result.hashed) and result.hashed.heavy_threshold == threshold
+  claim every key in result.heavy_keys { is_heavy(@counts, key, threshold, @copy_cost) }
+  claim result.least_limit <= min(unlimited_need, result.hashed.need)
+  claim result.tightest is not none or result.least_limit == min(unlimited_need, result.hashed.need)
+
   hashed = @hashed_plan(threshold)
   split = @split_keys(threshold)
   packer = Packer.new(split.heavy.map(key => @counts.of(key)), split.hashed, @copy_cost, @senders)
 
-  // The least limit is settled without looking at the limit. A search within a lower one might be
-  // lucky, but then the caller couldn't tell which limits will be planned for.
-  known_need = min(unlimited.need, hashed.need)
-  tight = tightest(packer, known_need)
-  least_limit = tight.map(packing => packing.peak().need) else known_need
-  if limit < least_limit { fail :limit_too_low(least_limit) }
+  var least_limit = min(unlimited_need, hashed.need)
+  tightest = fitting.tightest(packer, to_beat: least_limit)
+  if tightest is some(packing) { least_limit = min(least_limit, packing.peak().need) }
 
-  // If there's a tightest packing, it fits. If not, hashing does.
-  var to_beat = tight.map(packing => packing.peak().load) else Int.max_value()
+  Fallbacks { hashed, tightest, least_limit, heavy_keys: split.heavy, packer }
+}
+
+// Returns the plan with the lowest peak that's found within the limit, which is likely to be near
+// `guess`.
+fn Join.plan_within(self, limit: Int, fallbacks: Fallbacks, guess: Int) -> Plan {
+  spec threshold = fallbacks.hashed.heavy_threshold
+
+  proved require @is_hashing(fallbacks.hashed)
+  proved require every key in fallbacks.heavy_keys { is_heavy(@counts, key, threshold, @copy_cost) }
+  proved require fallbacks.tightest is not none or fallbacks.hashed.need <= limit
+
+  claim @is_right(result, threshold) and result.need <= limit
+  claim if fallbacks.hashed.need <= limit {
+    result.forecast.peak_load() <= result.peak_load_if_hashed
+  }
+
+  Fallbacks { hashed, tightest, heavy_keys, packer, .. } = fallbacks
+  var to_beat = tightest.map(packing => packing.peak().load) else Int.max_value()
   if hashed.need <= limit { to_beat = min(to_beat, hashed.peak_load_if_hashed) }
 
-  fast = fastest(packer, limit, unlimited.forecast.peak_load(), to_beat)
-  best = (fast else tight) else return hashed
-  packed = @plan_for(@routing_for(split.heavy, best.tiles()), hashed)
+  best = (fitting.fastest(packer, limit, guess, to_beat) else tightest) else return hashed
+  packed = @plan_for(@routing_for(heavy_keys, best.tiles()), hashed)
   if packed.need > limit { panic("each tile goes to a worker that has room for it") }
 
   if hashed.need <= limit and not beats_hashing(packed) { hashed } else { packed }
@@ -134,19 +196,28 @@ fn Join.plan_within(self, limit: Int, threshold: Int, unlimited: Plan) -> Plan f
 fn beats_hashing(made: Plan) -> Bool { made.forecast.peak_load() < made.peak_load_if_hashed }
 
 fn Join.hashed_plan(self, heavy_threshold: Int) -> Plan {
+  claim @is_hashing(result) and result.heavy_threshold == heavy_threshold
+
   routing = Routing.of(@workers, @seed, Map()) else panic("a routing with no grids is valid")
   forecast = predict(routing, @counts, @copy_cost)
   proof no_grids_is_hashing(routing, @counts.tallies.entry_list(), @copy_cost)
+  proof no_grids_needs_hashed_records(routing, @counts.tallies.entry_list(), @senders)
 
-  need = largest_need(routing, forecast, @senders)
+  need = largest_need(routing, @counts, forecast, @senders)
   peak_load_if_hashed = forecast.peak_load()
   Plan { routing, forecast, heavy_threshold, peak_load_if_hashed, need }
 }
 
 // Returns the plan that has this routing in place of the hashed plan's.
 fn Join.plan_for(self, take routing: Routing, hashed: Plan) -> Plan {
+  proved require @is_right(hashed, hashed.heavy_threshold)
+    and @can_use(routing, hashed.heavy_threshold)
+
+  claim @is_right(result, hashed.heavy_threshold)
+  claim result.peak_load_if_hashed == hashed.peak_load_if_hashed
+
   forecast = predict(routing, @counts, @copy_cost)
-  need = largest_need(routing, forecast, @senders)
+  need = largest_need(routing, @counts, forecast, @senders)
   Plan { ..hashed, routing, forecast, need }
 }
 
@@ -178,15 +249,47 @@ fn heavy_part(total: Count, workers: WorkerCount) -> Int {
 // A flood of records with no partners can be light in load, and still fill a worker. Returns the
 // highest threshold, up to `threshold`, at which each key that has many of the records is heavy.
 fn Join.threshold_for_floods(self, threshold: Int) -> Int {
+  claim is_lowered_for_floods(result, threshold, @counts.tallies.values(), @workers, @copy_cost)
+
   tallies = @counts.tallies.values()
   many = heavy_part(tallies.sum(records => records.left + records.right), @workers)
 
   var lowered = threshold
-  for records in tallies {
+  for at, records in tallies {
+    invariant lowered <= threshold
+    invariant every done in tallies[..at] {
+      if done.left + done.right >= many { exact_load(done, @copy_cost) >= lowered }
+    }
+
+    invariant lowered == threshold or any done in tallies[..at] {
+      done.left + done.right >= many and exact_load(done, @copy_cost) == lowered
+    }
+
     if records.left + records.right >= many { lowered = min(lowered, load(records, @copy_cost)) }
   }
 
   lowered
+}
+
+pub spec fn is_lowered_for_floods(
+  lowered: Int,
+  threshold: Int,
+  tallies: [Tally],
+  workers: Int,
+  copy_cost: Int,
+) -> Bool {
+  total = tallies.sum(records => records.left + records.right)
+  lowered <= threshold
+    and (every records in tallies {
+      if is_flood(records, total, workers) { exact_load(records, copy_cost) >= lowered }
+    })
+    and (lowered == threshold or any records in tallies {
+      is_flood(records, total, workers) and exact_load(records, copy_cost) == lowered
+    })
+}
+
+spec fn is_flood(records: Tally, total: Int, workers: Int) -> Bool {
+  records.left + records.right > 0 and (records.left + records.right) * 64 * workers >= total
 }
 
 spec fn is_heavy(counts: Counts, key: [u8], threshold: Int, copy_cost: Int) -> Bool {
@@ -219,6 +322,8 @@ fn Join.split_keys(self, threshold: Int) -> Split {
 }
 
 fn Join.tile_heavy_keys(self, threshold: Int) -> Routing {
+  claim @can_use(result, threshold)
+
   Split { heavy, hashed } = @split_keys(threshold)
   hashed_loads = hashed.map(used => used.load)
   @routing_for(heavy, balance(heavy.map(key => @counts.of(key)), hashed_loads, @copy_cost).tiles)

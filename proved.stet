@@ -8,7 +8,8 @@ import ./forecast {
   Assignment, KeyCount, arrivals, routed_copies, load_if_hashed, no_grids_is_hashing, pairs_of,
   routed_load,
 }
-import ./planner { Plan }
+import ./need { records_if_hashed }
+import ./planner { Plan, is_lowered_for_floods }
 import ./receiver { Receiver }
 import ./rotation { deliveries_are_even, has_key, period }
 import ./router { Router, Summary, first_turns }
@@ -336,4 +337,67 @@ pub fn received_from_all(
 
   proof deliveries_are_even(routing, record.side, record.key, 0, total, worker)
   received
+}
+
+// Everything that a plan is made from, apart from the limit.
+pub data Settings {
+  counts: Counts,
+  workers: Int,
+  copy_cost: Int,
+  heavy_threshold: Int?,
+  seed: u64,
+  senders: Int,
+}
+
+pub type Answer = planned(Plan) | too_low(Int)
+
+fn Settings.answer(self, limit: Int?) -> Answer {
+  made = skewjoin.plan(
+    @counts, @workers, @copy_cost, @heavy_threshold, @seed, limit, @senders,
+  ) catch :limit_too_low(least) {
+    return :too_low(least)
+  }
+
+  :planned(made)
+}
+
+// Once one limit has been refused, the answer to any other is known.
+pub fn try_two_limits(settings: Settings, first: Int, second: Int) -> (Answer, Answer) {
+  claim if succeeds and result.0 is :too_low(least) {
+    first < least
+      and if second < least {
+        result.1 is :too_low(again) and again == least
+      } else {
+        result.1 is :planned(_)
+      }
+  }
+
+  (settings.answer(first), settings.answer(second))
+}
+
+// How a plan with a limit, or its refusal, compares with the plan without one.
+pub fn plan_without_and_with(settings: Settings, limit: Int) -> (Answer, Answer) {
+  spec tallies = settings.counts.tallies
+
+  claim if succeeds and result.0 is :planned(unlimited) {
+    match result.1 {
+      :planned(limited) => if unlimited.need <= limit {
+        identical(limited, unlimited)
+      } else {
+        settings.heavy_threshold is not none
+          or is_lowered_for_floods(
+            limited.heavy_threshold,
+            unlimited.heavy_threshold,
+            tallies.values(),
+            settings.workers,
+            settings.copy_cost,
+          )
+      }
+      :too_low(least) => least <= unlimited.need and any worker in 0..settings.workers {
+        least <= records_if_hashed(tallies.entry_list(), settings.workers, settings.seed, worker)
+      }
+    }
+  }
+
+  (settings.answer(none), settings.answer(limit))
 }

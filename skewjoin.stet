@@ -5,6 +5,7 @@ pub module
 import ./counts
 import ./forecast { load_if_hashed }
 import ./grid
+import ./need { is_largest_need, records_if_hashed }
 import ./planner
 import ./receiver
 import ./router
@@ -54,13 +55,16 @@ pub fn plan(
 ) -> Plan fails PlanError {
   spec keys = key_counts.tallies.entry_list()
   spec total = key_counts.tallies.values().sum(records => exact_load(records, copy_cost))
-  spec has_bad_setting = workers < 1
-    or copy_cost < 0
-    or (heavy_threshold else 0) < 0
-    or senders < 1
-    or senders > 1_000_000
+  spec has_bad_setting = workers < 1 or copy_cost < 0 or (heavy_threshold else 0) < 0
+  spec is_bad_join = workers > 1_000_000 or has_bad_setting or total > Int.max_value()
+  spec is_bad_limit = (record_limit else 0) < 0
+  spec is_bad_senders = senders < 1 or senders > 1_000_000
 
-  claim fails == (workers > 1_000_000 or has_bad_setting or total > Int.max_value())
+  // proved.stet says when a limit is too low.
+  claim (fails and not (fails :limit_too_low(_))) == (is_bad_join or is_bad_limit or is_bad_senders)
+  claim if record_limit is none { never (fails :limit_too_low(_)) }
+  claim (fails :negative_limit) == (not is_bad_join and is_bad_limit)
+  claim (fails :senders_out_of_range) == (not is_bad_join and not is_bad_limit and is_bad_senders)
   claim (fails :too_many_workers) == (workers > 1_000_000)
   claim if succeeds {
     result.routing.workers == workers and result.routing.seed == seed
@@ -68,8 +72,9 @@ pub fn plan(
 
   claim if succeeds and heavy_threshold is some(given) { result.heavy_threshold == given }
 
-  // The default is the least load, above 0, that's 1/64 of an even share or more.
-  claim if succeeds and heavy_threshold is none {
+  // The default is the least load, above 0, that's 1/64 of an even share or more. proved.stet says
+  // what a limit does to it.
+  claim if succeeds and heavy_threshold is none and record_limit is none {
     result.heavy_threshold * 64 * workers >= max(total, 1)
       and (result.heavy_threshold - 1) * 64 * workers < max(total, 1)
   }
@@ -96,7 +101,15 @@ pub fn plan(
       }
   }
 
-  claim if succeeds { result.forecast.peak_load() <= result.peak_load_if_hashed }
+  claim if succeeds { is_largest_need(result.need, result.routing, keys, senders) }
+  claim if succeeds and record_limit is some(limit) { result.need <= limit }
+
+  // A limit only makes the peak higher than hashing's if hashing doesn't fit.
+  spec hashing_fits = every worker in 0..workers {
+    record_limit is none or records_if_hashed(keys, workers, seed, worker) <= (record_limit else 0)
+  }
+
+  claim if succeeds and hashing_fits { result.forecast.peak_load() <= result.peak_load_if_hashed }
 
   planner.plan(key_counts, workers, copy_cost, heavy_threshold, seed, record_limit, senders)
 }

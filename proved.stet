@@ -8,7 +8,7 @@ import ./forecast {
   Assignment, KeyCount, arrivals, routed_copies, load_if_hashed, no_grids_is_hashing, pairs_of,
   routed_load,
 }
-import ./need { records_if_hashed }
+import ./need { records_if_hashed, spare_for, worker_need }
 import ./planner { Plan, is_lowered_for_floods }
 import ./receiver { Receiver }
 import ./rotation { deliveries_are_even, has_key, period }
@@ -400,4 +400,89 @@ pub fn plan_without_and_with(settings: Settings, limit: Int) -> (Answer, Answer)
   }
 
   (settings.answer(none), settings.answer(limit))
+}
+
+spec fn total_sent(shards: [List<Record>], record: Record) -> Int {
+  shards.sum(records => records.count_of(record))
+}
+
+// Returns all that one worker gets from all of the senders.
+fn gather(routing: Routing, shards: [List<Record>], worker: Int) -> List<Record> {
+  claim every record: Record {
+    is_near_share(
+      result.count_of(record),
+      routing,
+      record,
+      worker,
+      shards.size,
+      total_sent(shards, record),
+    )
+  }
+
+  var inbox = List<Record>()
+  for sender, records in shards {
+    invariant every record: Record {
+      is_near_share(
+        inbox.count_of(record),
+        routing,
+        record,
+        worker,
+        sender,
+        total_sent(shards[..sender], record),
+      )
+    }
+
+    more = send(routing, sender, records, worker).inbox
+    prove every record: Record {
+      is_near_share(
+        inbox.count_of(record) + more.count_of(record),
+        routing,
+        record,
+        worker,
+        sender + 1,
+        total_sent(shards[..sender], record) + records.count_of(record),
+      )
+    } by {
+      one_more_sender(
+        inbox.count_of(record),
+        routing,
+        record,
+        worker,
+        sender,
+        total_sent(shards[..sender], record),
+        first_turns(routing, sender, record.key).on(record.side),
+        records.count_of(record),
+      )
+    }
+
+    inbox.append(more)
+  }
+
+  inbox
+}
+
+spec fn are_exact_in_all(counts: Counts, shards: [List<Record>]) -> Bool {
+  every record: Record {
+    counts.of(record.key).on(record.side) == total_sent(shards, record)
+  }
+}
+
+// Plans a join for as many senders as there are shards, and returns what one worker is sent.
+pub fn plan_and_gather(
+  settings: Settings,
+  limit: Int?,
+  shards: [List<Record>],
+  worker: Int,
+) -> (Plan, List<Record>) {
+  require settings.senders == shards.size, 0 <= worker < settings.workers
+  proved require are_exact_in_all(settings.counts, shards)
+
+  claim if succeeds { result.1.size <= result.0.need }
+  claim if succeeds and limit is some(most) { result.1.size <= most }
+
+  Settings { counts, workers, copy_cost, heavy_threshold, seed, senders } = settings
+  plan = skewjoin.plan(counts, workers, copy_cost, heavy_threshold, seed, limit, senders)
+  inbox = gather(plan.routing, shards, worker)
+  proof inbox_is_within_need(inbox, plan.routing, counts, shards, worker)
+  (plan, inbox)
 }

@@ -123,7 +123,6 @@ pub fn largest_need(
   var needs = forecast.workers.map(worker => worker.received.left + worker.received.right)
   if senders > 1 {
     for key, _ in counts.tallies {
-      invariant needs.size == routing.workers
       invariant every worker, given in forecast.workers {
         needs[worker]
           == given.received.left
@@ -153,11 +152,6 @@ fn add_spare_room(edit needs: [Int], routing: Routing, key: [u8], senders: Sende
   grid = routing.grids.get(key) else return
   spare = spare_room(Shape { rows: grid.rows(), columns: grid.columns() }, senders)
   for row, workers in grid.tiles {
-    invariant every other, need in needs {
-      need
-        == before[other] + if any done in grid.tiles[..row] { done.has(other) } { spare } else { 0 }
-    }
-
     for column, worker in workers {
       invariant every other, need in needs {
         need

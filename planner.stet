@@ -304,8 +304,6 @@ fn Join.split_keys(self, threshold: Int) -> Split {
 
   var heavy = List<List<u8>>(), hashed = List.filled(@workers, Usage {})
   for key, records in @counts.tallies {
-    invariant every found in heavy { is_heavy(@counts, found, threshold, @copy_cost) }
-
     size = Usage.of(records, @copy_cost)
     if size.load >= threshold {
       heavy.push(key)
@@ -335,8 +333,6 @@ fn Join.routing_for(self, keys: [List<u8>], tiles: [List<List<Int>>]) -> Routing
 
   var grids = Map<List<u8>, Grid>()
   for at, key in keys {
-    invariant every tiled, _ in grids { keys.has(tiled) }
-
     grids[key] = Grid.of(tiles[at]) else panic("a key's tiles are on different workers")
   }
 

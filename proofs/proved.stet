@@ -196,14 +196,7 @@ proof fn side_is_within_need(
     )
   }
 
-  prove every record in inbox { counts.tallies.has(record.key) }
   sum_by_key(inbox, keys, side, _ => 1)
-  sum_le(
-    keys,
-    counted => inbox.count_of(Record { side, key: counted.key }),
-    counted => arrivals(routing, counted, side, worker)
-      + spare_for(routing, side, counted.key, shards.size, worker),
-  )
 }
 
 proof fn inbox_is_within_need(
@@ -229,6 +222,4 @@ proof fn inbox_is_within_need(
 
   side_is_within_need(inbox, routing, counts, shards, :left, worker)
   side_is_within_need(inbox, routing, counts, shards, :right, worker)
-  prove inbox.size
-    == inbox.count(record => record.side == :left) + inbox.count(record => record.side == :right)
 }

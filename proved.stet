@@ -8,7 +8,7 @@ import ./forecast {
   Assignment, KeyCount, arrivals, routed_copies, load_if_hashed, no_grids_is_hashing, pairs_of,
   routed_load,
 }
-import ./need { records_if_hashed, spare_for, worker_need }
+import ./need { no_grids_needs_hashed_records, records_if_hashed, spare_for, worker_need }
 import ./planner { Plan, is_lowered_for_floods }
 import ./receiver { Receiver }
 import ./rotation { deliveries_are_even, has_key, period }
@@ -244,6 +244,8 @@ pub fn plan_and_send(
   copy_cost: Int,
   heavy_threshold: Int?,
   seed: u64,
+  record_limit: Int?,
+  senders: Int,
 ) -> Outcome {
   proved require are_exact(counts, records)
 
@@ -272,12 +274,13 @@ pub fn plan_and_send(
     is_peak(result.plan.forecast.peak_load(), result.inboxes, copy_cost)
   }
 
-  // No worker is busier than plain hashing would have made the busiest.
-  claim if succeeds {
+  // No worker is busier than plain hashing would have made the busiest, unless hashing doesn't fit.
+  claim if succeeds
+      and (every inbox in result.hashed_inboxes { inbox.size <= (record_limit else inbox.size) }) {
     every inbox in result.inboxes { load_of(inbox, copy_cost) <= result.plan.peak_load_if_hashed }
   }
 
-  plan = skewjoin.plan(counts, workers, copy_cost, heavy_threshold, seed)
+  plan = skewjoin.plan(counts, workers, copy_cost, heavy_threshold, seed, record_limit, senders)
 
   // The forecast adds up its copies by key, and the claim by record.
   proof copies_by_key(plan.routing, counts, records, :left)
@@ -295,6 +298,11 @@ pub fn plan_and_send(
   prove every worker, inbox in hashed_inboxes {
     load_of(inbox, copy_cost)
       == load_if_hashed(counts.tallies.entry_list(), workers, seed, copy_cost, worker)
+  }
+
+  proof no_grids_needs_hashed_records(hashed, counts.tallies.entry_list(), 1)
+  prove every worker, inbox in hashed_inboxes {
+    inbox.size == records_if_hashed(counts.tallies.entry_list(), workers, seed, worker)
   }
 
   Outcome { plan, inboxes, hashed_inboxes }

@@ -145,9 +145,9 @@ fn Packer.try_to_pack(self, budget: Usage, tactic: Tactic, is_spread: [Bool]) ->
     whole_workers: List.filled(@classes.sum(class => class.size), 0),
   }
 
-  for class in List
-      .filled_by(@classes.size, class => class)
-      .sorted_by(class => not is_spread[class]) {
+  var order = List.filled_by(@classes.size, class => class)
+  order.sort_by(class => not is_spread[class])
+  for class in order {
     var keys = @classes[class][..], queue = Queue.new(packing.rooms, keys[0].size)
     while keys.first() is some(key) {
       tile_limit = if is_spread[class] { @spread_tile_load(key, tactic) } else { budget.load }

@@ -7,15 +7,16 @@ import ./fitting
 import ./forecast { Forecast, is_hashed_peak, no_grids_is_hashing, predict }
 import ./grid { Grid }
 import ./need {
-  SenderCount, Usage, is_largest_need, largest_need, max_senders, no_grids_needs_hashed_records,
-  is_hashed_need,
+  SenderCount, Usage, is_hashed_need, is_largest_need, largest_need, max_senders,
+  no_grids_needs_hashed_records,
 }
 import ./packing { Packer, Packing }
 import ./routing { Routing, WorkerCount, hashed_worker }
 import ./work { CopyCost, checked_load, exact_load, load }
 
 // By default, a key is heavy if this many like it would fill a worker. Hashing evens out keys that
-// are smaller than that, and there can be at most this many heavy keys for each worker.
+// are smaller than that. Unless the threshold is lowered, there can be at most this many heavy keys
+// for each worker.
 const heavy_keys_per_worker = 64
 
 // Planning takes memory for each worker, and running out would stop the caller's whole program.

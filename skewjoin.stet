@@ -42,8 +42,9 @@ pub type SendersUnfinished = receiver.SendersUnfinished
 // more. The default is 1/64 of an even share of the whole join. `seed` changes the hash.
 //
 // If the counts are right, no worker is sent more than `record_limit` records. A limit that's too
-// low is refused, with the least that isn't. `senders` is how many Routers will send the records,
-// from 1 to 1,000,000.
+// low is refused, with the least that isn't. If the plan without a limit doesn't fit, the default
+// threshold is lowered until keys with 1/64 of an even share of the records are heavy too.
+// `senders` is how many Routers will send the records, from 1 to 1,000,000.
 pub fn plan(
   key_counts: Counts,
   workers: Int,

@@ -21,7 +21,8 @@ There are none.
 - The package works out the heaviness threshold, as 1/64 of an even share of the join, and the caller may give another, which always stands.
 - If the plan without a limit doesn't fit, the default threshold is lowered just until every key is heavy that has a record and at least 1/64 of an even share of the counted records. That's done even if a plan would fit without it, and the plan gives the lowered threshold even if it has no grids.
 - A worker's need is its forecast records on both sides, plus spare room. With several senders, each of its tiles adds the number of senders if the grid has several rows, and again if it has several columns. A plan's need is the largest of its workers', and it fits if that's at most the limit.
-- If the plan without a limit doesn't fit, the planner looks for the lowest peak among plans that do.
+- If the plan without a limit doesn't fit, the planner looks for the lowest peak among plans that do. That search and the one for the least limit each stop within 1% of a figure that can't be beaten, or that they failed to meet. They're greedy, so a higher limit doesn't always give a lower peak.
+- The need only holds for records that go through Routers numbered from 0 to one less than the number of senders.
 - A negative limit is refused, and so is a number of senders outside 1 to 1,000,000. All other refusals of the settings and counts come first, then those two in that order, and then a limit that's too low.
 - Both unmatched keys and their records can be reported, and both are right even if the counts were wrong.
 - A summary carries no join id. Keeping joins apart is the caller's job.

@@ -27,10 +27,26 @@ fn main() {
 
 - **Counts** may be estimates, or cover only the commonest keys. Wrong counts spoil the balance and the forecast, but not the join. Scale a sample's counts up to the whole. A key is any bytes or text.
 - **Load** is measured in pairs. A worker's load is 1 for each pair that it finds, and 1 + `copy_cost` for each record that it's sent. The planner looks for the lowest load on the busiest worker. If keys of about one size don't go evenly round the workers, it can keep most of them whole and cut just those that are left over.
-- **A key is heavy** if its own load reaches `heavy_threshold`, which by default is 1/64 of an even share of the join. Heavy keys are only cut if the plan then beats plain hashing. A lower threshold evens out more of the hash's bad luck, and makes a larger plan. `seed` changes the hash, which isn't meant to withstand an attacker.
+- **A key is heavy** if its own load reaches `heavy_threshold`, which by default is 1/64 of an even share of the join. Heavy keys are only cut if the plan then beats plain hashing, or if hashing doesn't fit your limit. A lower threshold evens out more of the hash's bad luck, and makes a larger plan. `seed` changes the hash, which isn't meant to withstand an attacker.
 - **`plan.forecast`** has each worker's records, pairs and load, and the number of extra copies on each side. With exact counts it's exact for sender 0 alone. Otherwise a tile can be off by a record on each side for each sender, though the copies are still exact. Senders start dealing at rows and columns that are far apart, so if they have equal shares of a key, a tile is only off by a few records.
-- **There can be 1 to 1,000,000 workers.** More are refused with `:too_many_workers`, whose message gives the limit. Planning takes about 70 bytes for each worker, and more for each tile. Sharing one key among a million workers takes about 75 MB and 1.7 s, and a million keys up to 600 MB and half a minute in the joins tried.
+- **There can be 1 to 1,000,000 workers.** More are refused with `:too_many_workers`, whose message gives the limit. Planning takes about 70 bytes for each worker, and more for each tile. Sharing one key among a million workers takes about 75 MB and 1.7 s, and a million keys about 600 MB and half a minute in most joins tried. But 1,000,001 keys of 100,000 by 100,000 took more than four minutes.
 - **On several machines,** send each one `json.encode(plan.routing)`, and give each sender its own Router, numbered from 0. To route with no state, call `routing.route(side, key, turn)`, where `turn` is a random number or the record's position among those with its key and side.
+
+## Limiting each worker's records
+Even loads don't mean even memory, since records with no partners add little load. `plan.need` is the most records that any worker is sent, if the counts are right. To cap it, give a `record_limit`:
+
+```stet
+plan = skewjoin.plan(counts, 200, 1, record_limit: 600_000, senders: 10) catch :limit_too_low(least) {
+  Log.line("each worker needs room for {least} records")
+  return
+}
+```
+
+- **`senders`** is how many Routers you'll use, from 1, the default, to 1,000,000. Number them from 0. They don't coordinate, so with several, each of a worker's tiles adds `senders` to its need if the grid has several rows, and again if it has several columns. The need doesn't cover turns that you choose for `routing.route`.
+- **If the plan without a limit fits,** that's the one you get. Otherwise the planner looks for the lowest peak load that fits, which may be above plain hashing's if hashing doesn't fit.
+- **The default threshold is then lowered,** just until every key with 1/64 of an even share of the records is heavy. `plan.heavy_threshold` is the one that was used. A threshold that you give always stands, and can keep a flood of records on one worker.
+- **A limit that's too low** is refused with `:limit_too_low(least)`. Every limit from `least` up is planned. Close to it, the peak load can be many times higher, so look at the forecast. A negative limit is refused with `:negative_limit`, and a bad number of senders with `:senders_out_of_range`.
+- **The limit is a promise about the counts.** If they're wrong, a worker may be sent more, and no record is dropped.
 
 ## Unmatched keys
 A worker that has only a tile can't tell whether a key has no partners, or they all went to other tiles. So for an outer join, send every record through a Router, since `routing.route` alone leaves no summary. A Receiver with no senders panics if it's given a record.
@@ -43,9 +59,15 @@ The proofs are about calls that return. They assume that memory doesn't run out,
 
 **Routing**
 - Any left record and right record with the same key have exactly one worker in common, whatever the counts were. Each record goes to at least one worker, only to workers that exist, and to none twice. That holds for every Routing, since each is checked as it's planned or read, and for every Router that uses it.
-- A key that's below the threshold, or missing from the counts, is never copied. The default threshold is 1/64 of an even share, rounded up, and at least 1.
+- A key that's below the plan's threshold, or missing from the counts, is never copied. Without a limit, the default threshold is 1/64 of an even share, rounded up, and at least 1.
 - A key that has no grid goes to the XXH64 hash of the whole key, with the caller's seed, modulo the number of workers.
-- Planning is refused exactly when there are no workers or more than 1,000,000, a setting is negative, or the join's total load doesn't fit in an Int. The refusal is for too many workers exactly when there are more than 1,000,000.
+- Apart from a limit that's too low, planning is refused exactly when the workers or the senders are outside 1 to 1,000,000, a setting is negative, or the join's total load doesn't fit in an Int. The refusal is for too many workers exactly when there are more than 1,000,000. A negative limit and then the senders are only given as the reason if nothing else of these is wrong.
+
+**The limit**
+- A plan's need is the largest of its workers' forecast records plus spare room. If the counts are exact, no worker is sent more than that, however the records are divided among the senders' Routers.
+- The need is never above the limit. This is checked on every call: the planner works out the need of the routing that it's about to return, and would panic if it were over.
+- If one limit is refused as too low, it's below the least limit that the refusal gives. Every limit from that number up is then planned, and every one from 0 to just below it is refused with the same number. It's never above the need of the plan without a limit, or of plain hashing.
+- If the plan without a limit fits, it's the one that's returned. If not, the default threshold is lowered just until every key is heavy that has a record and 1/64 of an even share of them. A threshold that you give always stands.
 
 **Unmatched keys**
 - If the three steps above are followed, each key that's on only one side is reported exactly once, and so is each of its records. No other key or record is reported. That holds for any routing, any records and any number of senders, so wrong counts can't break it.
@@ -56,17 +78,19 @@ The proofs are about calls that return. They assume that memory doesn't run out,
 - When sender 0 sends everything, each worker gets exactly the predicted records, pairs and load.
 - With several senders, the number of a key's records that a worker gets on each side is off by at most the number of senders. The predicted copies are exact for any senders.
 - `peak_load_if_hashed` is the load that the busiest worker would really have if every key were hashed.
-- When sender 0 sends everything, no worker's load is above that. This is checked on every call: the planner compares the two forecasts, and keeps plain hashing if it's as good. With several senders, the errors above can put a worker over it.
+- When sender 0 sends everything, no worker's load is above that, unless there's a limit that plain hashing doesn't fit. This is checked on every call: the planner compares the two forecasts, and keeps plain hashing if it's as good. With several senders, the errors above can put a worker over it.
 
 ## What's only tested
 - Balance, including that a heavy key is cut at all. The search is greedy, and needn't find the best plan. On the small joins tried, it's within a quarter of an exhaustive search, and on Zipf-distributed keys within 5% of an even share, with several seeds. Other joins can be further off. If every key is just under the default threshold, hashing can put the busiest of 1,000 workers 40% over an even share. Where the search stops, and how few copies a grid makes, are only tested too.
 - That when all keys are heavy and alike, the peak is at most 5% above the plain plan's, which NOTES.md describes. It's compared with a slow model on generated joins of up to 200 keys and 60 workers, and so are keys that are only nearly alike and have light ones beside them.
+- How low the least limit is, and the peak within a limit. The search is greedy. On nine in ten of the small joins tried, both are within 5% of an exhaustive search, but the worst peak seen was 80% above it. With alike heavy keys, one sender and a limit 5% or more above the plain plan's need, the peak is compared with the plain plan's as above.
+- That without a limit, the number of senders changes only the need.
 - That sharing out leftover keys never raises the forecast's peak. The planner checks its own figures for that on every call, and tests compare them with the tiles that it placed, and with peaks recorded from the version before.
 - That senders with equal shares of a key put a tile off by at most 3 records on each side. It's tried on generated joins with up to 120 senders and workers, and on an example with 1,000 workers. The error grows slowly beyond that, to about 4 with 10,000 rows.
-- That planning doesn't panic or run out of memory. It's tried on generated counts and settings with up to 20 workers, and on examples with up to 1,000,000.
+- That planning doesn't panic or run out of memory. It's tried on generated counts, settings and limits with up to 20 workers, and on examples with up to 1,000,000 and no limit.
 - That the order of counting doesn't change the plan.
 - That routings and summaries keep their JSON form and read back the same, and that the hash agrees with the reference implementation of XXH64.
 
 Whole joins are also compared with a nested loop, with right, wrong and missing counts, and with several senders taking turns.
 
-test/large.stet plans a million keys for a thousand workers in about 0.1 s, and routes about 17 million records a second.
+test/large.stet plans a million keys for a thousand workers in about 0.1 s, and routes about 17 million records a second. With a limit, such joins took 0.1 to 2.5 s, and test/large_limit.stet is one of the slowest. A limit starts from the plan without one, which can itself take 10 s if you give a threshold that makes all million keys heavy. For a million workers, the joins tried took up to a minute and a half with a limit.

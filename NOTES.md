@@ -1,11 +1,13 @@
 # Notes
 
 ## Open questions about the spec
-There are none.
+The ticket for the earlier routing gives three conditions for keeping it. A routing can meet them and still break rule 2 or rule 4, which the ticket doesn't name, so for now those rules win and the caller gets the fresh plan.
+- Should a routing be kept if it cuts a key that's now below the threshold, or missing from the counts? Today it isn't, so one cut key that goes quiet can move all the others.
+- Should a routing be kept if it's within 3% of the fresh plan, but busier than plain hashing? Today it isn't, unless hashing doesn't fit the limit.
 
 ## Rules that must always hold
 1. Every left record meets every right record with the same key at exactly one worker, even if the key is missing from the counts or they're wrong.
-2. A key below the plan's heaviness threshold is never copied.
+2. A key below the plan's heaviness threshold, or missing from the counts, is never copied.
 3. A key that's on only one side is reported as unmatched once, and so is each of its records. A key that's on both sides never is.
 4. No worker is swamped: a heavy key is shared out, and the busiest worker is never busier than plain hashing would make it. That's exact for sender 0 alone. With several senders, a tile may be off as rule 5 allows, and where it has few records for each sender, that may leave a worker busier than plain hashing would. A limit on records outranks this rule, but only if plain hashing doesn't fit.
 5. If the counts are right, the predicted loads and copies are what really happens. That's exact for sender 0 alone. With several senders, who don't coordinate, a tile may be off by a record on each side for each sender, though the copies are still exact.
@@ -13,10 +15,15 @@ There are none.
 7. A number of workers is either planned for or refused, and those from 1 to 1,000,000 are never refused for being too many.
 8. When all keys are heavy and have the same counts, the busiest worker's load is at most 5% above the plain plan's. In the plain plan, every worker takes the same number of whole keys, as many as will go round. Each key that's left over gets its own group of workers, all groups the same size and as large as they can be, and is cut into the grid with the lightest largest tile that fits its group. A limit on records outranks this rule. But with one sender and a limit that's at least 5% above the plain plan's need, the join is planned and the rule holds.
 9. If the counts are right, no worker is sent more records than the plan's need, however the records are divided among the senders. The need is never above the caller's limit. If the counts are wrong, a worker may be sent more, and no record is dropped.
-10. A limit is too low exactly when it's below the least limit, which depends on the counts and the other settings, and not on the limit that was tried. The least limit is never above the need of the plan without a limit, or of plain hashing.
-11. If the plan without a limit fits, the caller gets exactly that plan, with its threshold. Without a limit, the number of senders changes only the need.
+10. A limit is too low exactly when it's below the least limit, which depends on the counts and the other settings, and not on the limit that was tried. The least limit is never above the need of the fresh plan without a limit, or of plain hashing.
+11. If the fresh plan without a limit fits, it's also the fresh plan with that limit, with the same threshold. Without a limit, the number of senders changes only the need.
+12. The caller gets either the earlier routing unchanged or exactly the fresh plan, and is told which. The fresh plan is the one that they'd get with no earlier routing. Giving one changes no refusal, and not the least limit.
+13. An earlier routing never raises the peak by more than 3%. Rules 1 to 9 hold for a kept plan too, on the new counts.
 
 ## Other rules
+- An earlier routing is kept if it has the workers and the seed that are asked for, its peak on the new counts is at most 3% above the fresh plan's, and its need is within any limit. A kept plan has the fresh plan's threshold and peak if hashed.
+- But it isn't kept if that would break rule 2 or rule 4, or if its copies or its need wouldn't fit in an Int. A grid of one tile copies nothing, so a light or missing key may keep one.
+- The lines below on how keys are cut and placed, and on the plan without a limit, are about fresh plans. A kept routing may have more rows or columns than a key now has records, no grid for a key that's now heavy, or grids where hashing would do as well.
 - The cost of copying is a whole number of pairs, charged to a worker for each record that's sent to it.
 - The package works out the heaviness threshold, as 1/64 of an even share of the join, and the caller may give another, which always stands.
 - If the plan without a limit doesn't fit, the default threshold is lowered just until every key is heavy that has a record and at least 1/64 of an even share of the counted records. That's done even if a plan would fit without it, and the plan gives the lowered threshold even if it has no grids.

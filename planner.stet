@@ -22,6 +22,9 @@ const heavy_keys_per_worker = 64
 // Planning takes memory for each worker, and running out would stop the caller's whole program.
 const max_workers = 1_000_000
 
+// An earlier routing is kept while its peak load is at most this many percent of the fresh plan's.
+const max_kept_peak_percent = 103
+
 pub data Plan {
   routing: Routing,
   forecast: Forecast,
@@ -35,6 +38,9 @@ pub data Plan {
   // If the counts are right, no worker is sent more records than this. It's the most that any
   // worker is forecast to get, with spare room for the senders.
   need: Int,
+
+  // Whether `routing` is the earlier routing that the caller gave. If not, this is the fresh plan.
+  kept_earlier_routing: Bool = false,
 }
 
 pub type PlanError =
@@ -105,6 +111,7 @@ pub fn plan(
   seed: u64,
   record_limit: Int?,
   senders: Int,
+  earlier_routing: Routing?,
 ) -> Plan fails PlanError {
   if workers < 1 { fail :no_workers }
   if workers > max_workers { fail :too_many_workers }
@@ -117,18 +124,41 @@ pub fn plan(
   if senders < 1 or senders > max_senders { fail :senders_out_of_range }
 
   join = Join { counts, workers, copy_cost, seed, senders }
-  threshold = heavy_threshold else heavy_part(total, workers)
-  unlimited = join.unlimited_plan(threshold)
+  fresh = join.fresh_plan(total, heavy_threshold, record_limit)
+  earlier = earlier_routing else return fresh
+  join.kept_plan(earlier, fresh, record_limit) else fresh
+}
+
+// Returns the plan that the caller gets if they give no earlier routing.
+fn Join.fresh_plan(self, total: Count, heavy_threshold: Int?, record_limit: Int?) -> Plan
+    fails PlanError {
+  threshold = heavy_threshold else heavy_part(total, @workers)
+  unlimited = @unlimited_plan(threshold)
   limit = record_limit else return unlimited
   if unlimited.need <= limit { return unlimited }
 
   // The least limit is settled without looking at the limit. A search within a lower one might be
   // lucky, but then the caller couldn't tell which limits will be planned for.
-  lowered = heavy_threshold else join.threshold_for_floods(threshold)
-  fallbacks = join.fallbacks(lowered, unlimited.need)
+  lowered = heavy_threshold else @threshold_for_floods(threshold)
+  fallbacks = @fallbacks(lowered, unlimited.need)
   if limit < fallbacks.least_limit { fail :limit_too_low(fallbacks.least_limit) }
 
-  join.plan_within(limit, fallbacks, unlimited.forecast.peak_load())
+  @plan_within(limit, fallbacks, unlimited.forecast.peak_load())
+}
+
+// Returns the plan that has the earlier routing in place of the fresh plan's, or none if that
+// routing can't be kept.
+fn Join.kept_plan(self, earlier: Routing, fresh: Plan, record_limit: Int?) -> Plan? {
+  if earlier.workers != @workers or earlier.seed != @seed { return none }
+
+  forecast = predict(earlier, @counts, @copy_cost)
+  peak = forecast.peak_load()
+  if i128(peak) * 100 > i128(fresh.forecast.peak_load()) * max_kept_peak_percent { return none }
+
+  need = largest_need(earlier, @counts, forecast, @senders)
+  if record_limit is some(limit) and need > limit { return none }
+
+  Plan { ..fresh, routing: earlier, forecast, need, kept_earlier_routing: true }
 }
 
 fn Join.unlimited_plan(self, threshold: Int) -> Plan {

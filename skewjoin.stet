@@ -45,6 +45,10 @@ pub type SendersUnfinished = receiver.SendersUnfinished
 // low is refused, with the least that isn't. If the plan without a limit doesn't fit, the default
 // threshold is lowered until keys with 1/64 of an even share of the records are heavy too.
 // `senders` is how many Routers will send the records, from 1 to 1,000,000.
+//
+// `earlier_routing` is kept, unchanged, if it has these workers and this seed, fits any limit, and
+// has a peak load at most 3% above that of the fresh plan, which is the one made without it.
+// Otherwise the result is the fresh plan. Its `kept_earlier_routing` says which.
 pub fn plan(
   key_counts: Counts,
   workers: Int,
@@ -53,6 +57,7 @@ pub fn plan(
   seed: u64 = 0,
   record_limit: Int? = none,
   senders: Int = 1,
+  earlier_routing: Routing? = none,
 ) -> Plan fails PlanError {
   spec keys = key_counts.tallies.entry_list()
   spec total = key_counts.tallies.values().sum(records => exact_load(records, copy_cost))
@@ -112,5 +117,7 @@ pub fn plan(
 
   claim if succeeds and hashing_fits { result.forecast.peak_load() <= result.peak_load_if_hashed }
 
-  planner.plan(key_counts, workers, copy_cost, heavy_threshold, seed, record_limit, senders)
+  planner.plan(
+    key_counts, workers, copy_cost, heavy_threshold, seed, record_limit, senders, earlier_routing,
+  )
 }

@@ -387,3 +387,14 @@ test "under the least limit or one just above, the whole join is right and keeps
     expect made.forecast.workers[worker] == Assignment { received: tally(inbox), pairs, load }
   }
 }
+
+test "under a kept routing, the workers get the new forecast's records, and every pair meets once" {
+  earlier = plan(counts_of([("hot", 1000, 1000)]), 4, 2).routing
+  kept = plan(counts_of([("hot", 4000, 250)]), 4, 2, earlier_routing: earlier)
+  expect kept.kept_earlier_routing
+
+  inboxes = send_shares(kept.routing, [Tally { left: 4000, right: 250 }])
+  expect inboxes.map(inbox => tally(inbox)) == List.filled(4, Tally { left: 2000, right: 125 })
+  expect inboxes.map(inbox => tally(inbox)) == kept.forecast.workers.map(worker => worker.received)
+  expect_hot_pairs(inboxes, 1_000_000)
+}

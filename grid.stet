@@ -76,6 +76,7 @@ pub Grid is StandIn {
 
 pub fn Grid.rows(self) -> Size { @tiles.size }
 pub fn Grid.columns(self) -> Size { @tiles[0].size }
+pub fn Grid.is_cut(self) -> Bool { @rows() > 1 or @columns() > 1 }
 
 // Returns the workers along one row for a left record, or along one column for a right record.
 // Consecutive turns take the rows, or the columns, in rotation.

@@ -150,6 +150,7 @@ fn Join.fresh_plan(self, total: Count, heavy_threshold: Int?, record_limit: Int?
 // routing can't be kept.
 fn Join.kept_plan(self, earlier: Routing, fresh: Plan, record_limit: Int?) -> Plan? {
   if earlier.workers != @workers or earlier.seed != @seed { return none }
+  if not @cuts_only_heavy_keys(earlier, fresh.heavy_threshold) { return none }
 
   forecast = predict(earlier, @counts, @copy_cost)
   peak = forecast.peak_load()
@@ -158,7 +159,21 @@ fn Join.kept_plan(self, earlier: Routing, fresh: Plan, record_limit: Int?) -> Pl
   need = largest_need(earlier, @counts, forecast, @senders)
   if record_limit is some(limit) and need > limit { return none }
 
+  // Only a limit that plain hashing doesn't fit can excuse a higher peak than hashing's.
+  if peak > fresh.peak_load_if_hashed {
+    limit = try record_limit
+    if @hashed_plan(fresh.heavy_threshold).need <= limit { return none }
+  }
+
   Plan { ..fresh, routing: earlier, forecast, need, kept_earlier_routing: true }
+}
+
+// A key that was cut for other counts may now be light or missing, and then mustn't be copied.
+fn Join.cuts_only_heavy_keys(self, routing: Routing, threshold: Int) -> Bool {
+  routing.grids.all((key, grid) => {
+    not grid.is_cut()
+      or (@counts.tallies.get(key) is some(records) and load(records, @copy_cost) >= threshold)
+  })
 }
 
 fn Join.unlimited_plan(self, threshold: Int) -> Plan {

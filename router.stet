@@ -51,7 +51,7 @@ pub fn Router.new(take routing: Routing, sender: Size) -> Router {
 
   var rotations = Map<List<u8>, Rotation>()
   for key, grid in routing.grids {
-    if grid.rows() > 1 or grid.columns() > 1 {
+    if grid.is_cut() {
       rotations[key] = Rotation { first: first_turns(routing, sender, key) }
     }
   }

@@ -48,7 +48,8 @@ pub type SendersUnfinished = receiver.SendersUnfinished
 //
 // `earlier_routing` is kept, unchanged, if it has these workers and this seed, fits any limit, and
 // has a peak load at most 3% above that of the fresh plan, which is the one made without it.
-// Otherwise the result is the fresh plan. Its `kept_earlier_routing` says which.
+// Otherwise the result is the fresh plan, as it is if the routing would copy a key that's now light
+// or uncounted, or be busier than plain hashing where that fits. `kept_earlier_routing` says which.
 pub fn plan(
   key_counts: Counts,
   workers: Int,

@@ -1,14 +1,20 @@
 // An earlier routing is kept while it's nearly as good as the fresh plan's.
 
 import json
-import skewjoin { Counts, Routing, plan }
-import ../helpers { counts_of, zipf_counts }
+import skewjoin { Counts, Grid, Routing, plan }
+import ../helpers { alike_counts, counts_of, zipf_counts }
 
 fn square_counts() -> Counts { counts_of([("home", 1000, 1000)]) }
 fn tall_counts() -> Counts { counts_of([("home", 4000, 250)]) }
 
 // It cuts "home" 2 by 2.
 fn square_routing() -> Routing { plan(square_counts(), 4, 2).routing }
+
+fn routing_of(workers: Int, keys: [(Str, List<List<Int>>)]) -> Routing {
+  var grids = Map<List<u8>, Grid>()
+  for (key, tiles) in keys { grids[key] = Grid.of(tiles) else panic("it's a valid grid") }
+  Routing.of(workers, 0, grids) else panic("its workers exist")
+}
 
 test "with the same counts, the earlier routing is kept" {
   first = plan(square_counts(), 4, 2)
@@ -88,4 +94,64 @@ test "an earlier routing changes no refusal" {
   earlier = square_routing()
   expect plan(square_counts(), 0, 2, earlier_routing: earlier) fails :no_workers
   expect plan(tall_counts(), 4, 2, none, 0, 1249, 1, earlier) fails :limit_too_low(1250)
+}
+
+test "it isn't kept if it would copy a key that's below the threshold" {
+  expect plan(
+    square_counts(),
+    4,
+    2,
+    1_006_000,
+    earlier_routing: square_routing(),
+  ).kept_earlier_routing
+
+  expect plan(square_counts(), 4, 2, 1_006_001, earlier_routing: square_routing())
+    == plan(square_counts(), 4, 2, 1_006_001)
+}
+
+test "a key that has gone quiet, or is no longer counted, may have one tile and no more" {
+  var counts = alike_counts(2000, 10, 10)
+  if each(true, false) { counts.add(:left, "home", 5) }
+
+  whole = routing_of(4, [("home", [[3]])])
+  expect plan(counts, 4, 2, earlier_routing: whole).kept_earlier_routing
+
+  cut = routing_of(4, [("home", each([[0, 1]], [[0], [1]]))])
+  expect plan(counts, 4, 2, earlier_routing: cut) == plan(counts, 4, 2)
+}
+
+test "a key that isn't counted is never copied, even with a threshold of 0" {
+  expect plan(Counts.new(), 4, 2, 0, earlier_routing: square_routing())
+    == plan(Counts.new(), 4, 2, 0)
+}
+
+test "a key that a limit has made heavy may stay cut" {
+  counts = counts_of([("hot", 1_000_000, 1_000_000), ("null", 10_000_000, 0)])
+  earlier = plan(counts, 200, 1, record_limit: 250_000).routing
+  kept = plan(counts, 200, 1, record_limit: 250_000, earlier_routing: earlier)
+  expect kept.kept_earlier_routing and kept.heavy_threshold == 20_000_000
+
+  expect plan(counts, 200, 1, earlier_routing: earlier) == plan(counts, 200, 1)
+}
+
+// With two workers, "d" is hashed to worker 0, and "a" and "b" to worker 1.
+test "it isn't kept if it's busier than plain hashing, though it may be as busy" {
+  earlier = routing_of(2, [("b", [[0]])])
+  counts = counts_of([("a", 99, 0), ("b", 1, 0), ("d", 100, 0)])
+  expect plan(counts, 2, 0).peak_load_if_hashed == 100
+  expect plan(counts, 2, 0, earlier_routing: earlier) == plan(counts, 2, 0)
+
+  tied = plan(counts_of([("a", 99, 0), ("b", 1, 0), ("d", 99, 0)]), 2, 0, earlier_routing: earlier)
+  expect tied.kept_earlier_routing and tied.forecast.peak_load() == tied.peak_load_if_hashed
+}
+
+test "it may be busier than plain hashing if hashing doesn't fit the limit" {
+  earlier = routing_of(2, [("a", [[0], [1]]), ("d", [[0], [1]])])
+  counts = counts_of([("a", 100, 100), ("d", 10_200, 0)])
+  kept = plan(counts, 2, 0, record_limit: 10_199, earlier_routing: earlier)
+  expect kept.kept_earlier_routing
+  expect kept.forecast.peak_load() == 10_250 and kept.peak_load_if_hashed == 10_200
+
+  expect plan(counts, 2, 0, record_limit: 10_200, earlier_routing: earlier)
+    == plan(counts, 2, 0, record_limit: 10_200)
 }

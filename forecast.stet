@@ -103,6 +103,21 @@ pub proof fn no_grids_is_hashing(routing: Routing, keys: [KeyCount], copy_cost: 
   }
 }
 
+// Whether `predict` can count the copies. A grid that was made for other counts can copy a record
+// more often than it has partners, so the join's load is no bound on them.
+pub fn copies_fit(routing: Routing, counts: Counts) -> Bool {
+  var left: i128 = 0, right: i128 = 0
+  for key, grid in routing.grids {
+    if not grid.is_cut() { continue }
+
+    records = counts.of(key)
+    left += i128(records.left) * (grid.columns() - 1)
+    right += i128(records.right) * (grid.rows() - 1)
+  }
+
+  max(left, right) <= Int.max_value()
+}
+
 pub fn predict(routing: Routing, counts: Counts, copy_cost: CopyCost) -> Forecast {
   spec keys = counts.tallies.entry_list()
 

@@ -100,12 +100,13 @@ pub proof fn no_grids_needs_hashed_records(routing: Routing, keys: [KeyCount], s
 }
 
 // Returns the largest of the workers' needs, given the forecast for this routing and these counts.
+// If the routing was made for other counts, its spare room can take that past an Int.
 pub fn largest_need(
   routing: Routing,
   counts: Counts,
   forecast: Forecast,
   senders: SenderCount,
-) -> Int {
+) -> i128 {
   require forecast.workers.size == routing.workers
 
   spec keys = counts.tallies.entry_list()
@@ -120,7 +121,7 @@ pub fn largest_need(
       == result
   }
 
-  var needs = forecast.workers.map(worker => worker.received.left + worker.received.right)
+  var needs = forecast.workers.map(worker => i128(worker.received.left) + worker.received.right)
   if senders > 1 {
     for key, _ in counts.tallies {
       invariant every worker, given in forecast.workers {
@@ -137,7 +138,7 @@ pub fn largest_need(
   needs.max() else 0
 }
 
-fn add_spare_room(edit needs: [Int], routing: Routing, key: [u8], senders: SenderCount) {
+fn add_spare_room(edit needs: [i128], routing: Routing, key: [u8], senders: SenderCount) {
   require needs.size == routing.workers
 
   spec before = old needs

@@ -4,7 +4,7 @@
 import ./balance { balance }
 import ./counts { Count, Counts, Tally }
 import ./fitting
-import ./forecast { Forecast, is_hashed_peak, no_grids_is_hashing, predict }
+import ./forecast { Forecast, copies_fit, is_hashed_peak, no_grids_is_hashing, predict }
 import ./grid { Grid }
 import ./need {
   SenderCount, Usage, is_hashed_need, is_largest_need, largest_need, max_senders,
@@ -151,12 +151,13 @@ fn Join.fresh_plan(self, total: Count, heavy_threshold: Int?, record_limit: Int?
 fn Join.kept_plan(self, earlier: Routing, fresh: Plan, record_limit: Int?) -> Plan? {
   if earlier.workers != @workers or earlier.seed != @seed { return none }
   if not @cuts_only_heavy_keys(earlier, fresh.heavy_threshold) { return none }
+  if not copies_fit(earlier, @counts) { return none }
 
   forecast = predict(earlier, @counts, @copy_cost)
   peak = forecast.peak_load()
   if i128(peak) * 100 > i128(fresh.forecast.peak_load()) * max_kept_peak_percent { return none }
 
-  need = largest_need(earlier, @counts, forecast, @senders)
+  need = try Int.of(largest_need(earlier, @counts, forecast, @senders))
   if record_limit is some(limit) and need > limit { return none }
 
   // Only a limit that plain hashing doesn't fit can excuse a higher peak than hashing's.
@@ -249,7 +250,7 @@ fn Join.hashed_plan(self, heavy_threshold: Int) -> Plan {
   proof no_grids_is_hashing(routing, @counts.tallies.entry_list(), @copy_cost)
   proof no_grids_needs_hashed_records(routing, @counts.tallies.entry_list(), @senders)
 
-  need = largest_need(routing, @counts, forecast, @senders)
+  need = Int(largest_need(routing, @counts, forecast, @senders))
   peak_load_if_hashed = forecast.peak_load()
   Plan { routing, forecast, heavy_threshold, peak_load_if_hashed, need }
 }
@@ -263,7 +264,7 @@ fn Join.plan_for(self, take routing: Routing, hashed: Plan) -> Plan {
   claim result.peak_load_if_hashed == hashed.peak_load_if_hashed
 
   forecast = predict(routing, @counts, @copy_cost)
-  need = largest_need(routing, @counts, forecast, @senders)
+  need = Int(largest_need(routing, @counts, forecast, @senders))
   Plan { ..hashed, routing, forecast, need }
 }
 

@@ -1,7 +1,7 @@
 // An earlier routing is kept while it's nearly as good as the fresh plan's.
 
 import json
-import skewjoin { Counts, Grid, Routing, plan }
+import skewjoin { Counts, Grid, Routing, Side, plan }
 import ../helpers { alike_counts, counts_of, zipf_counts }
 
 fn square_counts() -> Counts { counts_of([("home", 1000, 1000)]) }
@@ -154,4 +154,41 @@ test "it may be busier than plain hashing if hashing doesn't fit the limit" {
 
   expect plan(counts, 2, 0, record_limit: 10_200, earlier_routing: earlier)
     == plan(counts, 2, 0, record_limit: 10_200)
+}
+
+test "it's only kept if its copies fit in an Int" {
+  // "a" is light, and is hashed to worker 11, so no plan has a peak much below the routing's.
+  (side, tiles, is_kept) = each<(Side, List<List<Int>>, Bool)>(
+    (:left, [[0, 1, 2, 3]], true),
+    (:left, [[0, 1, 2, 3, 4]], false),
+    (:right, [[0], [1], [2], [3]], true),
+    (:right, [[0], [1], [2], [3], [4]], false),
+  )
+
+  heavy = (1 << 61) + 1
+  var counts = counts_of([("a", heavy - 1, 0)])
+  counts.add(side, "hot", heavy)
+  made = plan(counts, 16, 0, heavy, earlier_routing: routing_of(16, [("hot", tiles)]))
+  expect made.kept_earlier_routing == is_kept
+  expect if is_kept {
+    made.forecast.copies.on(side) == 3 * heavy
+  } else {
+    made == plan(counts, 16, 0, heavy)
+  }
+}
+
+test "it's only kept if its need fits in an Int" {
+  // Worker 1 is sent as many records as an Int can count. Only "a" is heavy.
+  earlier = routing_of(2, [("a", [[0, 1]])])
+  light = Int.max_value() / 100
+  heavy = Int.max_value() - 99 * light
+  var counts = counts_of([("a", heavy, 0)]), number = 0
+  while counts.tallies.size < 100 {
+    if earlier.route(:left, "k{number}", 0) == [1] { counts.add(:left, "k{number}", light) }
+    number += 1
+  }
+
+  expect plan(counts, 2, 0, heavy, earlier_routing: earlier).need == Int.max_value()
+  expect plan(counts, 2, 0, heavy, senders: 2, earlier_routing: earlier)
+    == plan(counts, 2, 0, heavy, senders: 2)
 }

@@ -148,6 +148,22 @@ test "that limit is enough for any number left over, even if the keys are tiny o
   }
 }
 
+// A kept routing may be 3% above the fresh plan, and still has to be within 5% of the plain plan.
+test "the fresh peak for alike keys leaves room for any earlier routing that's kept" (
+  keys: Keys,
+  left: u16,
+  right: u16,
+  workers: Workers,
+  copy_cost: u16,
+  extra_percent: u8?,
+  seed: u64,
+) {
+  (peak, need) = plain_peak_and_need(keys, left, right, workers, copy_cost)
+  limit = extra_percent.map(extra => (need * (105 + Int(extra))).ceil_div(100))
+  fresh = plan(alike_counts(keys, left, right), workers, copy_cost, 0, seed, limit)
+  expect fresh.forecast.peak_load() * 103 <= peak * 105
+}
+
 // The plain plan would work for these too, if each heavy key were treated as one of full size.
 test "smaller keys do no worse than the plain plan, and light keys add only their own peak" (
   keys: Keys,

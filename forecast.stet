@@ -1,6 +1,7 @@
 // Predicts what a routing will ask of each worker.
 
 import ./counts { Counts, Side, Tally }
+import ./grid { Grid }
 import ./rotation { deliveries_if_hashed, deliveries_to_tile }
 import ./routing { Routing, WorkerCount, hashed_worker }
 import ./work { CopyCost, Shape, exact_load, load }
@@ -103,11 +104,27 @@ pub proof fn no_grids_is_hashing(routing: Routing, keys: [KeyCount], copy_cost: 
   }
 }
 
+pub spec fn grid_copies(grids: [MapEntry<List<u8>, Grid>], counts: Counts, side: Side) -> Int {
+  grids.sum(entry => {
+    fan_out = if side is :left { entry.value.columns() } else { entry.value.rows() }
+    counts.of(entry.key).on(side) * (fan_out - 1)
+  })
+}
+
 // Whether `predict` can count the copies. A grid that was made for other counts can copy a record
 // more often than it has partners, so the join's load is no bound on them.
 pub fn copies_fit(routing: Routing, counts: Counts) -> Bool {
+  spec grids = routing.grids.entry_list()
+
+  claim result
+    == (grid_copies(grids, counts, :left) <= Int.max_value()
+      and grid_copies(grids, counts, :right) <= Int.max_value())
+
   var left: i128 = 0, right: i128 = 0
   for key, grid in routing.grids {
+    invariant left == grid_copies(grids[..grids.size - _rest.size()], counts, :left)
+    invariant right == grid_copies(grids[..grids.size - _rest.size()], counts, :right)
+
     if not grid.is_cut() { continue }
 
     records = counts.of(key)

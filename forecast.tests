@@ -1,5 +1,3 @@
-import ./grid { Grid }
-
 test "a forecast adds up each worker's tiles and hashed keys" {
   var counts = Counts.new()
   counts.add(:left, "hot", 5)

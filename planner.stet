@@ -6,6 +6,7 @@ import ./counts { Count, Counts, Tally }
 import ./fitting
 import ./forecast { Forecast, copies_fit, is_hashed_peak, no_grids_is_hashing, predict }
 import ./grid { Grid }
+import ./keeping { should_keep }
 import ./need {
   SenderCount, Usage, is_hashed_need, is_largest_need, largest_need, max_senders,
   no_grids_needs_hashed_records,
@@ -80,11 +81,12 @@ type Join {
   senders: SenderCount,
 }
 
-// Whether the plan is for this join and threshold, gives grids only to heavy keys, and has true
-// figures.
+// Whether the plan is a fresh one for this join and threshold, gives grids only to heavy keys, and
+// has true figures.
 spec fn Join.is_right(self, made: Plan, threshold: Int) -> Bool {
   keys = @counts.tallies.entry_list()
-  made.heavy_threshold == threshold
+  not made.kept_earlier_routing
+    and made.heavy_threshold == threshold
     and @can_use(made.routing, threshold)
     and made.forecast.is_right(made.routing, keys, @copy_cost)
     and is_largest_need(made.need, made.routing, keys, @senders)
@@ -149,6 +151,14 @@ fn Join.fresh_plan(self, total: Count, heavy_threshold: Int?, record_limit: Int?
 // Returns the plan that has the earlier routing in place of the fresh plan's, or none if that
 // routing can't be kept.
 fn Join.kept_plan(self, earlier: Routing, fresh: Plan, record_limit: Int?) -> Plan? {
+  proved require fresh.routing.workers == @workers and fresh.routing.seed == @seed
+
+  claim (result is not none)
+    == should_keep(earlier, fresh, @counts, @copy_cost, record_limit, @senders)
+  claim if result is some(kept) {
+    kept.forecast.peak_load() * 100 <= fresh.forecast.peak_load() * 103
+  }
+
   if earlier.workers != @workers or earlier.seed != @seed { return none }
   if not @cuts_only_heavy_keys(earlier, fresh.heavy_threshold) { return none }
   if not copies_fit(earlier, @counts) { return none }
@@ -171,6 +181,10 @@ fn Join.kept_plan(self, earlier: Routing, fresh: Plan, record_limit: Int?) -> Pl
 
 // A key that was cut for other counts may now be light or missing, and then mustn't be copied.
 fn Join.cuts_only_heavy_keys(self, routing: Routing, threshold: Int) -> Bool {
+  claim result == every key, _ in routing.grids {
+    if routing.is_cut(key) { is_heavy(@counts, key, threshold, @copy_cost) }
+  }
+
   routing.grids.all((key, grid) => {
     not grid.is_cut()
       or (@counts.tallies.get(key) is some(records) and load(records, @copy_cost) >= threshold)
@@ -339,7 +353,7 @@ spec fn is_flood(records: Tally, total: Int, workers: Int) -> Bool {
   records.left + records.right > 0 and (records.left + records.right) * 64 * workers >= total
 }
 
-spec fn is_heavy(counts: Counts, key: [u8], threshold: Int, copy_cost: Int) -> Bool {
+pub spec fn is_heavy(counts: Counts, key: [u8], threshold: Int, copy_cost: Int) -> Bool {
   counts.tallies.has(key) and exact_load(counts.of(key), copy_cost) >= threshold
 }
 

@@ -8,8 +8,9 @@ import ./forecast {
   Assignment, KeyCount, arrivals, routed_copies, load_if_hashed, no_grids_is_hashing, pairs_of,
   routed_load,
 }
+import ./keeping { should_keep }
 import ./need { no_grids_needs_hashed_records, records_if_hashed, spare_for, worker_need }
-import ./planner { Plan, is_lowered_for_floods }
+import ./planner { Plan, PlanError, is_lowered_for_floods }
 import ./receiver { Receiver }
 import ./rotation { deliveries_are_even, has_key, period }
 import ./router { Router, Summary, first_turns }
@@ -246,6 +247,7 @@ pub fn plan_and_send(
   seed: u64,
   record_limit: Int?,
   senders: Int,
+  earlier_routing: Routing?,
 ) -> Outcome {
   proved require are_exact(counts, records)
 
@@ -280,7 +282,9 @@ pub fn plan_and_send(
     every inbox in result.inboxes { load_of(inbox, copy_cost) <= result.plan.peak_load_if_hashed }
   }
 
-  plan = skewjoin.plan(counts, workers, copy_cost, heavy_threshold, seed, record_limit, senders)
+  plan = skewjoin.plan(
+    counts, workers, copy_cost, heavy_threshold, seed, record_limit, senders, earlier_routing,
+  )
 
   // The forecast adds up its copies by key, and the claim by record.
   proof copies_by_key(plan.routing, counts, records, :left)
@@ -347,7 +351,7 @@ pub fn received_from_all(
   received
 }
 
-// Everything that a plan is made from, apart from the limit.
+// Everything that a plan is made from, apart from the limit and the earlier routing.
 pub data Settings {
   counts: Counts,
   workers: Int,
@@ -408,6 +412,47 @@ pub fn plan_without_and_with(settings: Settings, limit: Int) -> (Answer, Answer)
   }
 
   (settings.answer(none), settings.answer(limit))
+}
+
+pub type Reply = planned(Plan) | refused(PlanError)
+
+fn Settings.reply(self, limit: Int?, earlier_routing: Routing?) -> Reply {
+  made = skewjoin.plan(
+    @counts, @workers, @copy_cost, @heavy_threshold, @seed, limit, @senders, earlier_routing,
+  ) catch problem {
+    return :refused(problem)
+  }
+
+  :planned(made)
+}
+
+// How a plan with an earlier routing, or its refusal, compares with the fresh one.
+pub fn plan_fresh_and_again(settings: Settings, limit: Int?, earlier: Routing) -> (Reply, Reply) {
+  claim if result.0 is :refused(problem) { result.1 is :refused(again) and again == problem }
+  claim if result.0 is :planned(fresh) {
+    not fresh.kept_earlier_routing
+      and result.1 is :planned(again)
+      and if again.kept_earlier_routing {
+        identical(again.routing, earlier)
+          and again.heavy_threshold == fresh.heavy_threshold
+          and again.peak_load_if_hashed == fresh.peak_load_if_hashed
+      } else {
+        identical(again, fresh)
+      }
+  }
+
+  claim if result.0 is :planned(fresh)
+      and result.1 is :planned(again)
+      and again.kept_earlier_routing {
+    again.forecast.peak_load() * 100 <= fresh.forecast.peak_load() * 103
+  }
+
+  claim if result.0 is :planned(fresh) and result.1 is :planned(again) {
+    again.kept_earlier_routing
+      == should_keep(earlier, fresh, settings.counts, settings.copy_cost, limit, settings.senders)
+  }
+
+  (settings.reply(limit, none), settings.reply(limit, earlier))
 }
 
 spec fn total_sent(shards: [List<Record>], record: Record) -> Int {
@@ -479,6 +524,7 @@ spec fn are_exact_in_all(counts: Counts, shards: [List<Record>]) -> Bool {
 pub fn plan_and_gather(
   settings: Settings,
   limit: Int?,
+  earlier_routing: Routing?,
   shards: [List<Record>],
   worker: Int,
 ) -> (Plan, List<Record>) {
@@ -489,7 +535,9 @@ pub fn plan_and_gather(
   claim if succeeds and limit is some(most) { result.1.size <= most }
 
   Settings { counts, workers, copy_cost, heavy_threshold, seed, senders } = settings
-  plan = skewjoin.plan(counts, workers, copy_cost, heavy_threshold, seed, limit, senders)
+  plan = skewjoin.plan(
+    counts, workers, copy_cost, heavy_threshold, seed, limit, senders, earlier_routing,
+  )
   inbox = gather(plan.routing, shards, worker)
   proof inbox_is_within_need(inbox, plan.routing, counts, shards, worker)
   (plan, inbox)

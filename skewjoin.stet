@@ -118,6 +118,11 @@ pub fn plan(
 
   claim if succeeds and hashing_fits { result.forecast.peak_load() <= result.peak_load_if_hashed }
 
+  // proved.stet says when it's kept, and how the result compares with the fresh plan.
+  claim if succeeds and result.kept_earlier_routing {
+    earlier_routing is some(earlier) and identical(result.routing, earlier)
+  }
+
   planner.plan(
     key_counts, workers, copy_cost, heavy_threshold, seed, record_limit, senders, earlier_routing,
   )

@@ -1,0 +1,49 @@
+// Says, for claims, when an earlier routing is to be kept in place of the fresh plan's.
+
+import ./counts { Counts }
+import ./forecast { grid_copies, routed_load }
+import ./need { records_if_hashed, worker_need }
+import ./planner { Plan, is_heavy }
+import ./routing { Routing }
+
+pub spec fn should_keep(
+  earlier: Routing,
+  fresh: Plan,
+  counts: Counts,
+  copy_cost: Int,
+  limit: Int?,
+  senders: Int,
+) -> Bool {
+  keys = counts.tallies.entry_list()
+  (workers, seed) = (fresh.routing.workers, fresh.routing.seed)
+
+  is_nearly_as_good = every worker in 0..workers {
+    routed_load(earlier, keys, copy_cost, worker) * 100 <= fresh.forecast.peak_load() * 103
+  }
+
+  fits = every worker in 0..workers {
+    worker_need(earlier, keys, senders, worker) <= (limit else Int.max_value())
+  }
+
+  // The rest keep rules 2, 4 and 5 of NOTES.md true.
+  cuts_only_heavy_keys = every key, _ in earlier.grids {
+    if earlier.is_cut(key) { is_heavy(counts, key, fresh.heavy_threshold, copy_cost) }
+  }
+
+  is_no_busier_than_hashing = every worker in 0..workers {
+    routed_load(earlier, keys, copy_cost, worker) <= fresh.peak_load_if_hashed
+  }
+
+  hashing_fits = every worker in 0..workers {
+    limit is none or records_if_hashed(keys, workers, seed, worker) <= (limit else 0)
+  }
+
+  earlier.workers == workers
+    and earlier.seed == seed
+    and is_nearly_as_good
+    and fits
+    and cuts_only_heavy_keys
+    and (is_no_busier_than_hashing or not hashing_fits)
+    and grid_copies(earlier.grids.entry_list(), counts, :left) <= Int.max_value()
+    and grid_copies(earlier.grids.entry_list(), counts, :right) <= Int.max_value()
+}

@@ -48,6 +48,20 @@ plan = skewjoin.plan(counts, 200, 1, record_limit: 600_000, senders: 10) catch :
 - **A limit that's too low** is refused with `:limit_too_low(least)`. Every limit from `least` up is planned. Close to it, the peak load can be many times higher, so look at the forecast. A negative limit is refused with `:negative_limit`, and a bad number of senders with `:senders_out_of_range`.
 - **The limit is a promise about the counts.** If they're wrong, a worker may be sent more, and no record is dropped.
 
+## Planning the same join again
+New counts can move many keys for little gain. If your workers cache records, give the `earlier_routing`, straight from a plan or read from JSON:
+
+```stet
+next = skewjoin.plan(new_counts, 4, 2, earlier_routing: plan.routing)
+if not next.kept_earlier_routing { Log.line("keys may have moved") }
+```
+
+The *fresh plan* is the one that you'd get without that setting. What's said above about how keys are cut, and about the plan without a limit, is about fresh plans.
+- **The routing is kept** if it has the workers and the seed that you ask for, its peak load on the new counts is at most 3% above the fresh plan's, and its need is within any limit. Your plan then has that routing unchanged, its forecast and need for the new counts, and the fresh plan's threshold and `peak_load_if_hashed`.
+- **But it's never kept at the cost of another promise.** It mustn't cut a key that's now below the threshold or missing from the counts, though such a key may keep a grid of one tile. It mustn't be busier than plain hashing, unless hashing doesn't fit your limit. And its copies and its need have to fit in an Int.
+- **Otherwise you get the fresh plan,** which is no error. `kept_earlier_routing` says which you got, and is false if you gave none.
+- **No refusal changes.** A limit below the least is refused even if the earlier routing would fit it.
+
 ## Unmatched keys
 A worker that has only a tile can't tell whether a key has no partners, or they all went to other tiles. So for an outer join, send every record through a Router, since `routing.route` alone leaves no summary. A Receiver with no senders panics if it's given a record.
 1. Each worker makes a `Receiver.new(routing, worker, senders)`, and calls `add_record(side, key)` for each record that arrives.
@@ -67,7 +81,13 @@ The proofs are about calls that return. They assume that memory doesn't run out,
 - A plan's need is the largest of its workers' forecast records plus spare room. If the counts are exact, no worker is sent more than that, however the records are divided among the senders' Routers.
 - The need is never above the limit. This is checked on every call: the planner works out the need of the routing that it's about to return, and would panic if it were over.
 - If one limit is refused as too low, it's below the least limit that the refusal gives. Every limit from that number up is then planned, and every one from 0 to just below it is refused with the same number. It's never above the need of the plan without a limit, or of plain hashing.
-- If the plan without a limit fits, it's the one that's returned. If not, the default threshold is lowered just until every key is heavy that has a record and 1/64 of an even share of them. A threshold that you give always stands.
+- With no earlier routing, if the plan without a limit fits, it's the one that's returned. If not, the default threshold is lowered just until every key is heavy that has a record and 1/64 of an even share of them. A threshold that you give always stands.
+
+**An earlier routing**
+- You get either that routing unchanged, with the fresh plan's threshold and peak if hashed, or exactly the fresh plan. `kept_earlier_routing` says which, and is false if you gave none.
+- It's kept exactly when the conditions above hold, so it never raises the forecast's peak by more than 3%.
+- A call is refused with it exactly when it's refused without, for the same reason and with the same least limit.
+- What's proved here about routing, the need and the forecast holds for a kept plan too, on the new counts. So its need is within your limit.
 
 **Unmatched keys**
 - If the three steps above are followed, each key that's on only one side is reported exactly once, and so is each of its records. No other key or record is reported. That holds for any routing, any records and any number of senders, so wrong counts can't break it.
@@ -82,15 +102,17 @@ The proofs are about calls that return. They assume that memory doesn't run out,
 
 ## What's only tested
 - Balance, including that a heavy key is cut at all. The search is greedy, and needn't find the best plan. On the small joins tried, it's within a quarter of an exhaustive search, and on Zipf-distributed keys within 5% of an even share, with several seeds. Other joins can be further off. If every key is just under the default threshold, hashing can put the busiest of 1,000 workers 40% over an even share. Where the search stops, and how few copies a grid makes, are only tested too.
-- That when all keys are heavy and alike, the peak is at most 5% above the plain plan's, which NOTES.md describes. It's compared with a slow model on generated joins of up to 200 keys and 60 workers, and so are keys that are only nearly alike and have light ones beside them.
+- That when all keys are heavy and alike, the peak is at most 5% above the plain plan's, which NOTES.md describes. It's compared with a slow model on generated joins of up to 200 keys and 60 workers, and so are keys that are only nearly alike and have light ones beside them. For alike keys, the fresh peak is also tested to be low enough that a kept routing's extra 3% stays within the 5%.
 - How low the least limit is, and the peak within a limit. The search is greedy. On nine in ten of the small joins tried, both are within 5% of an exhaustive search, but the worst peak seen was 80% above it. With alike heavy keys, one sender and a limit 5% or more above the plain plan's need, the peak is compared with the plain plan's as above.
 - That without a limit, the number of senders changes only the need.
 - That sharing out leftover keys never raises the forecast's peak. The planner checks its own figures for that on every call, and tests compare them with the tiles that it placed, and with peaks recorded from the version before.
 - That senders with equal shares of a key put a tile off by at most 3 records on each side. It's tried on generated joins with up to 120 senders and workers, and on an example with 1,000 workers. The error grows slowly beyond that, to about 4 with 10,000 rows.
-- That planning doesn't panic or run out of memory. It's tried on generated counts, settings and limits with up to 20 workers, and on examples with up to 1,000,000 and no limit.
+- That planning doesn't panic or run out of memory. It's tried on generated counts, settings and limits with up to 20 workers, and on examples with up to 1,000,000 and no limit. With an earlier routing, it's tried on generated counts of any size, and on examples whose copies or need overflow.
 - That the order of counting doesn't change the plan.
 - That routings and summaries keep their JSON form and read back the same, and that the hash agrees with the reference implementation of XXH64.
 
 Whole joins are also compared with a nested loop, with right, wrong and missing counts, and with several senders taking turns.
 
 test/large.stet plans a million keys for a thousand workers in about 0.1 s, and routes about 17 million records a second. With a limit, such joins took 0.1 to 2.5 s, and test/large_limit.stet is one of the slowest. A limit starts from the plan without one, which can itself take 10 s if you give a threshold that makes all million keys heavy. For a million workers, the joins tried took up to a minute and a half with a limit.
+
+With an earlier routing, a million keys for a thousand workers took 1 to 1.9 times as long as without, and test/large_earlier.stet times one such join. The exception is a routing with far more grids than the fresh plan. One with a million, from a threshold of 0, took 0.2 to 0.4 s with the default threshold, where the fresh plan took 0.05 to 0.1 s.

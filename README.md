@@ -71,28 +71,32 @@ A worker that has only a tile can't tell whether a key has no partners, or they 
 ## What's proved
 The proofs are about calls that return. They assume that memory doesn't run out, and don't rule out a panic. Those about a whole join are in proved.stet.
 
+They also stop at the network. It's up to you to deliver every record once, and to give every Router and Receiver the same routing. Each sender has to keep one Router for the whole join, with its own number, counting from 0. A sender that restarts with a new Router can take a worker over its forecast and your limit.
+
 **Routing**
 - Any left record and right record with the same key have exactly one worker in common, whatever the counts were. Each record goes to at least one worker, only to workers that exist, and to none twice. That holds for every Routing, since each is checked as it's planned or read, and for every Router that uses it.
 - A key that's below the plan's threshold, or missing from the counts, is never copied. Without a limit, the default threshold is 1/64 of an even share, rounded up, and at least 1.
 - A key that has no grid goes to the XXH64 hash of the whole key, with the caller's seed, modulo the number of workers.
-- Apart from a limit that's too low, planning is refused exactly when the workers or the senders are outside 1 to 1,000,000, a setting is negative, or the join's total load doesn't fit in an Int. The refusal is for too many workers exactly when there are more than 1,000,000. A negative limit and then the senders are only given as the reason if nothing else of these is wrong.
+- Apart from a limit that's too low, planning is refused exactly when the workers or the senders are outside 1 to 1,000,000, a setting is negative, or the join's total load doesn't fit in an Int.
+- If several of those are wrong, too many workers is reported first. A negative limit and then a bad number of senders are reported last.
 
 **The limit**
 - A plan's need is the largest of its workers' forecast records plus spare room. If the counts are exact, no worker is sent more than that, however the records are divided among the senders' Routers.
 - The need is never above the limit. This is checked on every call: the planner works out the need of the routing that it's about to return, and would panic if it were over.
-- If one limit is refused as too low, it's below the least limit that the refusal gives. Every limit from that number up is then planned, and every one from 0 to just below it is refused with the same number. It's never above the need of the plan without a limit, or of plain hashing.
-- With no earlier routing, if the plan without a limit fits, it's the one that's returned. If not, the default threshold is lowered just until every key is heavy that has a record and 1/64 of an even share of them. A threshold that you give always stands.
+- A limit that's too low is refused with a least limit. Every limit from that number up is planned, and every one from 0 to just below it is refused with the same number. The least limit is never above the need of the plan without a limit, or of plain hashing.
+- With no earlier routing, if the plan without a limit fits, it's the one that's returned. If not, the default threshold is lowered just until every key is heavy that has a record and at least 1/64 of an even share of all the records. A threshold that you give always stands.
 
 **An earlier routing**
 - You get either that routing unchanged, with the fresh plan's threshold and peak if hashed, or exactly the fresh plan. `kept_earlier_routing` says which, and is false if you gave none.
-- It's kept exactly when the conditions above hold, so it never raises the forecast's peak by more than 3%.
+- It's kept exactly when "Planning the same join again" says so. Being within 3% and within your limit isn't always enough, since that section has exceptions.
+- It never raises the forecast's peak by more than 3%.
 - A call is refused with it exactly when it's refused without, for the same reason and with the same least limit.
 - What's proved here about routing, the need and the forecast holds for a kept plan too, on the new counts. So its need is within your limit.
 
 **Unmatched keys**
-- If the three steps above are followed, each key that's on only one side is reported exactly once, and so is each of its records. No other key or record is reported. That holds for any routing, any records and any number of senders, so wrong counts can't break it.
-- That proof takes the senders one after another. But the keys in a Receiver's answers are also proved to depend only on which keys and summaries it was given, and not on their order or on repeats. The order in which it lists them does depend on the order of arrival. It refuses to answer exactly when a summary is missing.
-- The proofs stop at the network. It's up to you to deliver every record, to give each sender a different number, and to give every Router and Receiver the same routing. Nothing checks that a summary came from the same routing or join.
+- If the three steps under "Unmatched keys" above are followed, each key that's on only one side is reported exactly once, and so is each of its records. No other key or record is reported. That holds for any routing, any records and any number of senders, so wrong counts can't break it.
+- Senders may overlap, and a summary may come twice. Which keys a Receiver reports depends only on the keys and summaries that it has been given, though it may list them in a different order.
+- A Receiver refuses to answer exactly when a summary is missing. It can't tell that records are still on their way, or that a summary is from another routing or join. Either can make it report a matched key as unmatched.
 
 **The forecast,** if the counts are exact
 - When sender 0 sends everything, each worker gets exactly the predicted records, pairs and load.
@@ -103,7 +107,7 @@ The proofs are about calls that return. They assume that memory doesn't run out,
 ## What's only tested
 - Balance, including that a heavy key is cut at all. The search is greedy, and needn't find the best plan. On the small joins tried, it's within a quarter of an exhaustive search, and on Zipf-distributed keys within 5% of an even share, with several seeds. Other joins can be further off. If every key is just under the default threshold, hashing can put the busiest of 1,000 workers 40% over an even share. Where the search stops, and how few copies a grid makes, are only tested too.
 - That when all keys are heavy and alike, the peak is at most 5% above the plain plan's, which NOTES.md describes. It's compared with a slow model on generated joins of up to 200 keys and 60 workers, and so are keys that are only nearly alike and have light ones beside them. For alike keys, the fresh peak is also tested to be low enough that a kept routing's extra 3% stays within the 5%.
-- How low the least limit is, and the peak within a limit. The search is greedy. On nine in ten of the small joins tried, both are within 5% of an exhaustive search, but the worst peak seen was 80% above it. With alike heavy keys, one sender and a limit 5% or more above the plain plan's need, the peak is compared with the plain plan's as above.
+- How low the least limit is, and the peak within a limit. The search is greedy. On nine in ten of the small joins tried, both are within 5% of an exhaustive search, but the worst can be far off. On one small join, raising the limit by under 1% more than tripled the peak (REVIEWS.md). With alike heavy keys, one sender and a limit 5% or more above the plain plan's need, the peak is compared with the plain plan's as above.
 - That without a limit, the number of senders changes only the need.
 - That sharing out leftover keys never raises the forecast's peak. The planner checks its own figures for that on every call, and tests compare them with the tiles that it placed, and with peaks recorded from the version before.
 - That senders with equal shares of a key put a tile off by at most 3 records on each side. It's tried on generated joins with up to 120 senders and workers, and on an example with 1,000 workers. The error grows slowly beyond that, to about 4 with 10,000 rows.

@@ -197,6 +197,63 @@ pub fn both_report_record(a: Receiver, b: Receiver, side: Side, key: List<u8>, t
     and b.keys_of_unmatched_records(side).has(key)
 }
 
+pub type Message = record(Record) | summary(Summary)
+
+spec fn has_summary_from(messages: [Message], sender: Int) -> Bool {
+  any message in messages { message is :summary(summary) and summary.sender == sender }
+}
+
+spec fn has_conflict_from(messages: [Message], sender: Int) -> Bool {
+  any one in messages {
+    any other in messages {
+      one is :summary(a)
+        and other is :summary(b)
+        and a.sender == sender
+        and b.sender == sender
+        and not a.has_same_keys(b)
+    }
+  }
+}
+
+// Returns a worker's Receiver after any messages, from this join or another. It carries on after a
+// summary is refused, as a careless caller might.
+fn receive_any(routing: Routing, worker: Int, senders: Size, messages: [Message]) -> Receiver {
+  require 0 <= worker < routing.workers
+
+  var receiver = Receiver.new(routing, worker, senders)
+  for message in messages {
+    match message {
+      :record(record) => receiver.add_record(record.side, record.key)
+      :summary(summary) => receiver.add_summary(summary) catch _ {}
+    }
+  }
+
+  receiver
+}
+
+// Returns whether a worker that's given these messages reports its keys, and its records.
+pub fn gives_reports(
+  routing: Routing,
+  worker: Int,
+  senders: Size,
+  messages: [Message],
+  side: Side,
+) -> (Bool, Bool) {
+  require 0 <= worker < routing.workers
+
+  spec has_one_from_each = every sender in 0..senders {
+    has_summary_from(messages, sender) and not has_conflict_from(messages, sender)
+  }
+
+  claim result.0 == has_one_from_each and result.1 == has_one_from_each
+
+  receiver = receive_any(routing, worker, senders, messages)
+  var gives_keys = true, gives_records = true
+  _ = receiver.unmatched_keys(side) catch _ { gives_keys = false }
+  _ = receiver.keys_of_unmatched_records(side) catch _ { gives_records = false }
+  (gives_keys, gives_records)
+}
+
 spec fn are_exact(counts: Counts, records: [Record]) -> Bool {
   opaque
   every record: Record {

@@ -105,6 +105,10 @@ pub fn Summary.keys(self, side: Side) -> [List<u8>] {
   }
 }
 
+pub spec fn Summary.has_same_keys(self, other: Summary) -> Bool {
+  every side: Side, key: List<u8> { @keys(side).has(key) == other.keys(side).has(key) }
+}
+
 // Returns the message to send to every worker, after this sender's last record.
 pub fn Router.finish(take self) -> Summary {
   claim result.sender == old @sender

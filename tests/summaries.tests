@@ -1,5 +1,7 @@
 // A worker that's given two different summaries from one sender refuses to report.
 
+import codec
+import json
 import skewjoin { Receiver, Router, Routing, Side, Summary, Tally, plan }
 import ../helpers { counts_of }
 
@@ -48,6 +50,73 @@ test "with last hour's summary too, every worker refuses the second, and then ev
     for side in Side.all {
       expect receiver.unmatched_keys(side) fails _
       expect receiver.keys_of_unmatched_records(side) fails _
+    }
+  }
+}
+
+// Reads a summary from JSON, where keys can come in any order, and more than once.
+fn summary_of(sender: Int, left: [Str], right: [Str]) -> Summary {
+  json.decode<Summary>(
+    "\{\"sender\":{sender},\"left_keys\":{json_keys(left)},\"right_keys\":{json_keys(right)}}"
+  )
+}
+
+fn json_keys(keys: [Str]) -> Text { json.encode(keys.map(key => codec.base64(key))) }
+
+// It cuts both keys.
+fn shop_routing() -> Routing {
+  plan(counts_of([("home", 1000, 1000), ("cart", 1000, 1000)]), 4, 2).routing
+}
+
+type Page = home | cart
+type Sender = Int where 0 <= it <= 2
+
+data Pages { left: List<Page>, right: List<Page> }
+
+fn Pages.summary(self, sender: Int) -> Summary {
+  summary_of(sender, @left.map(page => page.name), @right.map(page => page.name))
+}
+
+fn Pages.is_same(self, other: Pages) -> Bool {
+  Page.all.all(page => {
+    @left.has(page) == other.left.has(page) and @right.has(page) == other.right.has(page)
+  })
+}
+
+type Step = record(Side, Page) | summary(Sender, Pages) | repeat_first(Sender)
+
+test "a worker reports just while it has one version of every sender's summary" (
+  steps: List<Step>,
+) {
+  var receiver = Receiver.new(shop_routing(), 0, senders: 3)
+  var given = List.filled(3, List<Pages>())
+  for step in steps {
+    match step {
+      :record(side, page) => receiver.add_record(side, page.name)
+      :summary(sender, pages) => {
+        given[sender].push(pages)
+        if pages.is_same(given[sender][0]) {
+          receiver.add_summary(pages.summary(sender))
+        } else {
+          expect receiver.add_summary(pages.summary(sender)) fails _
+        }
+      }
+      :repeat_first(sender) => if given[sender].first() is some(first) {
+        shuffled = Pages { left: first.left.reversed(), right: first.right + first.right }
+        receiver.add_summary(shuffled.summary(sender))
+      }
+    }
+
+    lowest = given.find_where(all => all.any(a => all.any(b => not a.is_same(b))))
+    missing = given.count(all => all.is_empty())
+    for side in Side.all {
+      if lowest is not none or missing > 0 {
+        expect receiver.unmatched_keys(side) fails _
+        expect receiver.keys_of_unmatched_records(side) fails _
+      } else {
+        _ = receiver.unmatched_keys(side)
+        _ = receiver.keys_of_unmatched_records(side)
+      }
     }
   }
 }

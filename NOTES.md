@@ -19,6 +19,7 @@ The ticket for the earlier routing gives three conditions for keeping it. A rout
 11. If the fresh plan without a limit fits, it's also the fresh plan with that limit, with the same threshold. Without a limit, the number of senders changes only the need.
 12. The caller gets either the earlier routing unchanged or exactly the fresh plan, and is told which. The fresh plan is the one that they'd get with no earlier routing. Giving one changes no refusal, and not the least limit.
 13. An earlier routing never raises the peak by more than 3%. Rules 1 to 9 hold for a kept plan too, on the new counts.
+14. A worker that's been given two different summaries from one sender never gives an unmatched report, and a true repeat does no harm.
 
 ## Other rules
 - An earlier routing is kept if it has the workers and the seed that are asked for, its peak on the new counts is at most 3% above the fresh plan's, and its need is within any limit. A kept plan has the fresh plan's threshold and peak if hashed.
@@ -40,5 +41,6 @@ The ticket for the earlier routing gives three conditions for keeping it. A rout
 - Keys that are left over are shared out even if the heavy keys are only nearly alike, or have light ones beside them. That's only done if it lowers the peak, so no join's peak is higher than with one limit for every key's tiles.
 - The planner stops cutting finer once the busiest worker is within 1% of the average load, or of the most that hashed keys put on one worker.
 - Sender 0 starts dealing a key's records at its first row and column. The other senders' starts are spread evenly, and no row or column is a start twice until each has been one.
-- A summary that arrives twice does no harm, and one from a sender that the Receiver doesn't expect is refused.
+- A summary from a sender that the Receiver doesn't expect is refused, and changes nothing.
+- Once a sender's summaries have differed, its first is still accepted if it comes again, and so are other senders'. The reports stay refused.
 - A routing's JSON, and its hash (XXH64 modulo the number of workers), are shared between machines, so they mustn't change.

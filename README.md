@@ -68,6 +68,10 @@ A worker that has only a tile can't tell whether a key has no partners, or they 
 2. After its last record, each sender gives `router.finish()` to every worker. That's a Summary of the tiled keys that it saw, which can be sent as JSON. The worker passes it to `add_summary`, after that sender's records.
 3. `unmatched_keys(side)` then lists the one-sided keys that this worker should report. To report records, emit those on that side whose key is in `keys_of_unmatched_records(side)`. Both fail if a sender's summary is missing.
 
+A summary may come twice, if it has the same keys on each side, in any order. One that differs from that sender's first is refused with `ConflictingSummaries { sender }`. From then on that worker refuses both reports in the same way, naming the lowest such sender, even if another summary is missing. To compare them, a Receiver keeps each sender's first summary, which takes about 40 bytes for each short key in it.
+
+A summary carries no join id, so **an old summary that comes alone isn't noticed.** It can hide an unmatched key, as well as invent one. It's up to you to keep joins apart.
+
 ## What's proved
 The proofs are about calls that return. They assume that memory doesn't run out, and don't rule out a panic. Those about a whole join are in proved.stet.
 
@@ -95,8 +99,8 @@ They also stop at the network. It's up to you to deliver every record once, and 
 
 **Unmatched keys**
 - If the three steps under "Unmatched keys" above are followed, each key that's on only one side is reported exactly once, and so is each of its records. No other key or record is reported. That holds for any routing, any records and any number of senders, so wrong counts can't break it.
-- Senders may overlap, and a summary may come twice. Which keys a Receiver reports depends only on the keys and summaries that it has been given, though it may list them in a different order.
-- A Receiver refuses to answer exactly when a summary is missing. It can't tell that records are still on their way, or that a summary is from another routing or join. Either can make it report a matched key as unmatched.
+- Senders may overlap, and the same summary may come twice. Which keys a Receiver reports depends only on the keys and summaries that it has been given, though it may list them in a different order.
+- A Receiver refuses to answer exactly when a summary is missing, or it has been given two different ones from one of its senders. In that case it names the lowest such sender. It can't tell that records are still on their way, or that a sender's only summary is from another routing or join. Either can make it hide an unmatched key, or report a matched one.
 
 **The forecast,** if the counts are exact
 - When sender 0 sends everything, each worker gets exactly the predicted records, pairs and load.

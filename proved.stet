@@ -94,7 +94,7 @@ fn receive(routing: Routing, shards: [List<Record>], worker: Int) -> Receiver {
 
   claim succeeds
   claim if succeeds {
-    identical(result.routing, routing) and result.worker == worker and result.has_every_summary()
+    identical(result.routing, routing) and result.worker == worker and result.can_report()
   }
 
   claim if succeeds {
@@ -107,6 +107,10 @@ fn receive(routing: Routing, shards: [List<Record>], worker: Int) -> Receiver {
 
   var receiver = Receiver.new(routing, worker, senders: shards.size)
   for sender, records in shards {
+    invariant every other: Int {
+      receiver.has_summary(other) == (0 <= other < sender) and not receiver.has_conflict(other)
+    }
+
     invariant every record: Record {
       if routing.is_cut(record.key) or worker == routing.meeting_place(record.key, 0, 0) {
         receiver.has_seen(record.side, record.key) == was_sent(shards[..sender], record)
@@ -215,13 +219,31 @@ spec fn has_conflict_from(messages: [Message], sender: Int) -> Bool {
   }
 }
 
+// Whether the Receiver knows which of its senders have finished, and whose summaries differ.
+spec fn knows_senders(receiver: Receiver, messages: [Message]) -> Bool {
+  every sender: Int {
+    is_known = sender < receiver.senders
+    receiver.has_summary(sender) == (is_known and has_summary_from(messages, sender))
+      and receiver.has_conflict(sender) == (is_known and has_conflict_from(messages, sender))
+  }
+}
+
 // Returns a worker's Receiver after any messages, from this join or another. It carries on after a
 // summary is refused, as a careless caller might.
 fn receive_any(routing: Routing, worker: Int, senders: Size, messages: [Message]) -> Receiver {
   require 0 <= worker < routing.workers
 
+  claim result.senders == senders and knows_senders(result, messages)
+
   var receiver = Receiver.new(routing, worker, senders)
-  for message in messages {
+  for at, message in messages {
+    invariant receiver.senders == senders and knows_senders(receiver, messages[..at])
+    invariant every sender: Int {
+      if receiver.first_summary(sender) is some(first) {
+        first.sender == sender and messages[..at].has(:summary(first))
+      }
+    }
+
     match message {
       :record(record) => receiver.add_record(record.side, record.key)
       :summary(summary) => receiver.add_summary(summary) catch _ {}

@@ -9,11 +9,16 @@ pub type Receiver {
   pub readonly routing: Routing,
   pub readonly worker: Int,
   pub readonly senders: Size,
-  finished: Set<Int>,
   left_keys: Set<List<u8>>,
   right_keys: Set<List<u8>>,
+
+  // The first summary from each sender that has finished.
+  summaries: Map<Int, Summary>,
+
+  // The senders from which a different one has come since.
+  conflicts: Set<Int>,
 }
-  claim every sender in @finished { 0 <= sender < @senders }
+  claim every sender, _ in @summaries { 0 <= sender < @senders }
 
   // No key is judged without a summary to say what went to the other tiles.
   claim if @senders == 0 { @left_keys.is_empty() and @right_keys.is_empty() }
@@ -27,14 +32,19 @@ pub spec fn Receiver.has_seen_only(self, side: Side, key: [u8]) -> Bool {
   @has_seen(side, key) and not @has_seen(side.other(), key)
 }
 
-pub spec fn Receiver.has_summary(self, sender: Int) -> Bool { @finished.has(sender) }
+pub spec fn Receiver.has_summary(self, sender: Int) -> Bool { @summaries.has(sender) }
 
-pub spec fn Receiver.has_every_summary(self) -> Bool {
-  every sender in 0..@senders { @has_summary(sender) }
+pub spec fn Receiver.first_summary(self, sender: Int) -> Summary? { @summaries.get(sender) }
+
+pub spec fn Receiver.has_conflict(self, sender: Int) -> Bool { @conflicts.has(sender) }
+
+pub spec fn Receiver.can_report(self) -> Bool {
+  @conflicts.is_empty() and every sender in 0..@senders { @has_summary(sender) }
 }
 
 pub data UnknownSender { sender: Int }
 pub data SendersUnfinished { count: Int }
+pub data ConflictingSummaries { sender: Int }
 
 pub UnknownSender is Shown {
   fn text(self) -> Text { "this join has no sender {@sender}" }
@@ -46,15 +56,27 @@ pub SendersUnfinished is Shown {
   }
 }
 
+pub ConflictingSummaries is Shown {
+  fn text(self) -> Text { "two different summaries have come from sender {@sender}" }
+}
+
 // `senders` is how many Routers the join has.
 pub fn Receiver.new(take routing: Routing, worker: Int, senders: Size) -> Receiver {
   require 0 <= worker < routing.workers
 
   claim identical(result.routing, old routing) and result.worker == worker
-  claim result.senders == senders and result.finished.is_empty()
+  claim result.senders == senders and result.summaries.is_empty() and result.conflicts.is_empty()
   claim every side: Side, key: List<u8> { not result.has_seen(side, key) }
 
-  Receiver { routing, worker, senders, finished: Set(), left_keys: Set(), right_keys: Set() }
+  Receiver {
+    routing,
+    worker,
+    senders,
+    left_keys: Set(),
+    right_keys: Set(),
+    summaries: Map(),
+    conflicts: Set(),
+  }
 }
 
 // Call this for each record that arrives at the worker. It has to have come through a Router, since
@@ -72,33 +94,53 @@ pub fn Receiver.add_record(edit self, side: Side, key: [u8]) {
   keys.add(key)
 }
 
-// Call this once all of that sender's records have been added. A repeat does no harm.
-pub fn Receiver.add_summary(edit self, summary: Summary) fails UnknownSender {
-  claim fails == (summary.sender >= old @senders)
-  claim if fails { identical(self, old self) }
+// Call this once all of that sender's records have been added. A repeat does no harm, if it has the
+// same keys on each side. One that differs is refused, and so is every report from then on, since
+// there's no telling which of the two belongs to this join.
+pub fn Receiver.add_summary(edit self, summary: Summary)
+    fails UnknownSender | ConflictingSummaries {
+  spec is_known = summary.sender < old @senders
+  spec differs =
+    (old self).first_summary(summary.sender) is some(first) and not first.has_same_keys(summary)
+
+  claim succeeds == (is_known and not differs)
+  claim if not is_known { fails UnknownSender and identical(self, old self) }
+  claim if differs { fails ConflictingSummaries { sender: summary.sender } }
   claim identical(@routing, old @routing) and @worker == old @worker and @senders == old @senders
-  claim if succeeds {
-    every sender: Int {
-      @has_summary(sender) == ((old self).has_summary(sender) or sender == summary.sender)
+  claim every sender: Int {
+    @has_conflict(sender)
+      == ((old self).has_conflict(sender) or (differs and sender == summary.sender))
+  }
+
+  claim every sender: Int {
+    if succeeds and sender == summary.sender {
+      @first_summary(sender) == ((old self).first_summary(sender) else summary)
+    } else {
+      @first_summary(sender) == (old self).first_summary(sender)
     }
   }
 
-  claim if succeeds {
-    every side: Side, key: List<u8> {
-      @has_seen(side, key) == ((old self).has_seen(side, key) or summary.keys(side).has(key))
-    }
+  claim every side: Side, key: List<u8> {
+    @has_seen(side, key)
+      == ((old self).has_seen(side, key) or (succeeds and summary.keys(side).has(key)))
   }
 
   if summary.sender >= @senders { fail UnknownSender { sender: summary.sender } }
+  if @summaries.get(summary.sender) is some(first) and not summary.repeats(first) {
+    @conflicts.add(summary.sender)
+    fail ConflictingSummaries { sender: summary.sender }
+  }
 
   @left_keys.extend(summary.keys(:left))
   @right_keys.extend(summary.keys(:right))
-  @finished.add(summary.sender)
+  if not @summaries.has(summary.sender) { @summaries[summary.sender] = summary }
 }
 
 // Returns the keys on only this side that this worker should report. No other worker lists them.
-pub fn Receiver.unmatched_keys(self, side: Side) -> List<List<u8>> fails SendersUnfinished {
-  claim succeeds == @has_every_summary()
+pub fn Receiver.unmatched_keys(self, side: Side) -> List<List<u8>>
+    fails SendersUnfinished | ConflictingSummaries {
+  claim succeeds == @can_report()
+  claim if @conflicts.keys().min() is some(lowest) { fails ConflictingSummaries { sender: lowest } }
   claim if succeeds { result.all_distinct(key => key) }
   claim if succeeds {
     every key: List<u8> {
@@ -113,8 +155,9 @@ pub fn Receiver.unmatched_keys(self, side: Side) -> List<List<u8>> fails Senders
 // For an outer join. The worker should report each of its records on this side whose key is in the
 // result. Of the workers that have a copy of an unmatched record, exactly one will.
 pub fn Receiver.keys_of_unmatched_records(self, side: Side) -> Set<List<u8>>
-    fails SendersUnfinished {
-  claim succeeds == @has_every_summary()
+    fails SendersUnfinished | ConflictingSummaries {
+  claim succeeds == @can_report()
+  claim if @conflicts.keys().min() is some(lowest) { fails ConflictingSummaries { sender: lowest } }
   claim if succeeds {
     every key: List<u8> {
       result.has(key)
@@ -126,19 +169,23 @@ pub fn Receiver.keys_of_unmatched_records(self, side: Side) -> Set<List<u8>>
   Set.of(@one_sided_keys(side).filter(key => @routing.route(side.other(), key, 0).has(@worker)))
 }
 
-fn Receiver.one_sided_keys(self, side: Side) -> List<List<u8>> fails SendersUnfinished {
-  claim succeeds == @has_every_summary()
+fn Receiver.one_sided_keys(self, side: Side) -> List<List<u8>>
+    fails SendersUnfinished | ConflictingSummaries {
+  claim succeeds == @can_report()
+  claim if @conflicts.keys().min() is some(lowest) { fails ConflictingSummaries { sender: lowest } }
   claim if succeeds { result.all_distinct(key => key) }
   claim if succeeds {
     every key: List<u8> { result.has(key) == @has_seen_only(side, key) }
   }
 
-  proof pigeonhole_in_range(@finished.keys(), sender => sender, 0, @senders)
-  proof if @has_every_summary() {
-    pigeonhole(range_list(0, @senders), sender => sender, @finished.keys())
+  if @conflicts.keys().min() is some(sender) { fail ConflictingSummaries { sender } }
+
+  proof pigeonhole_in_range(@summaries.keys(), sender => sender, 0, @senders)
+  proof if @can_report() {
+    pigeonhole(range_list(0, @senders), sender => sender, @summaries.keys())
   }
 
-  if @finished.size < @senders { fail SendersUnfinished { count: @senders - @finished.size } }
+  if @summaries.size < @senders { fail SendersUnfinished { count: @senders - @summaries.size } }
 
   match side {
     :left => @left_keys.difference(@right_keys).keys()

@@ -109,6 +109,13 @@ pub spec fn Summary.has_same_keys(self, other: Summary) -> Bool {
   every side: Side, key: List<u8> { @keys(side).has(key) == other.keys(side).has(key) }
 }
 
+// Whether both have the same keys on each side, in any order.
+internal fn Summary.repeats(self, first: Summary) -> Bool {
+  claim result == first.has_same_keys(self)
+
+  Set.of(@left_keys) == Set.of(first.left_keys) and Set.of(@right_keys) == Set.of(first.right_keys)
+}
+
 // Returns the message to send to every worker, after this sender's last record.
 pub fn Router.finish(take self) -> Summary {
   claim result.sender == old @sender

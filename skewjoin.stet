@@ -34,6 +34,7 @@ pub type Summary = router.Summary
 pub type Receiver = receiver.Receiver
 pub type UnknownSender = receiver.UnknownSender
 pub type SendersUnfinished = receiver.SendersUnfinished
+pub type ConflictingSummaries = receiver.ConflictingSummaries
 
 // Plans a join of the counted records on `workers` workers, of which there can be 1 to 1,000,000.
 //

@@ -2,7 +2,10 @@
 
 import codec
 import json
-import skewjoin { Receiver, Router, Routing, Side, Summary, Tally, plan }
+import skewjoin {
+  ConflictingSummaries, Receiver, Router, Routing, SendersUnfinished, Side, Summary, Tally,
+  UnknownSender, plan,
+}
 import ../helpers { counts_of }
 
 // One sender's join, before any worker has its summary. `lefts` has each worker's left records.
@@ -26,6 +29,13 @@ fn send_home(routing: Routing, records: Tally) -> Join {
 // It cuts "home" 4 by 1.
 fn home_routing() -> Routing { plan(counts_of([("home", 1000, 1)]), 4, 2).routing }
 
+fn expect_conflict(receiver: Receiver, sender: Int) {
+  for side in Side.all {
+    expect receiver.unmatched_keys(side) fails ConflictingSummaries { sender }
+    expect receiver.keys_of_unmatched_records(side) fails ConflictingSummaries { sender }
+  }
+}
+
 test "with only the new summary, a key that has lost its partner is reported once" {
   var join = send_home(home_routing(), Tally { left: 1000 }), keys = 0, records = 0
   for worker, edit receiver in join.receivers {
@@ -44,13 +54,9 @@ test "with last hour's summary too, every worker refuses the second, and then ev
   is_first_repeated = each(false, true)
   for edit receiver in join.receivers {
     receiver.add_summary(first)
-    expect receiver.add_summary(second) fails _
+    expect receiver.add_summary(second) fails ConflictingSummaries { sender: 0 }
     if is_first_repeated { receiver.add_summary(first) }
-
-    for side in Side.all {
-      expect receiver.unmatched_keys(side) fails _
-      expect receiver.keys_of_unmatched_records(side) fails _
-    }
+    expect_conflict(receiver, 0)
   }
 }
 
@@ -67,6 +73,39 @@ fn json_keys(keys: [Str]) -> Text { json.encode(keys.map(key => codec.base64(key
 fn shop_routing() -> Routing {
   plan(counts_of([("home", 1000, 1000), ("cart", 1000, 1000)]), 4, 2).routing
 }
+
+test "a repeat in another order, and a summary from no sender of the join, change no report" {
+  routing = shop_routing()
+  var reported = List<Text>()
+  for worker in 0..routing.workers {
+    var receiver = Receiver.new(routing, worker, senders: 3)
+    receiver.add_summary(summary_of(1, ["cart", "home"], []))
+    receiver.add_summary(summary_of(1, ["home", "cart"], []))
+    for key in ["home", "cart"] {
+      expect receiver.add_summary(summary_of(3, [], [key])) fails UnknownSender { sender: 3 }
+    }
+
+    for sender in [0, 2] { receiver.add_summary(summary_of(sender, [], [])) }
+    for key in receiver.unmatched_keys(:left) { reported.push(key.utf8_lossy()) }
+    expect receiver.unmatched_keys(:right).is_empty()
+  }
+
+  expect reported.sorted() == ["cart", "home"]
+}
+
+test "the reports name the lowest sender whose summaries differ, even if another's is missing" {
+  var receiver = Receiver.new(shop_routing(), 1, senders: 3)
+  for sender in [2, 1] {
+    receiver.add_summary(summary_of(sender, ["home"], []))
+    expect receiver.add_summary(summary_of(sender, [], ["home"])) fails ConflictingSummaries {
+      sender,
+    }
+  }
+
+  expect_conflict(receiver, 1)
+}
+
+expect "{ConflictingSummaries { sender: 2 }}" == "two different summaries have come from sender 2"
 
 type Page = home | cart
 type Sender = Int where 0 <= it <= 2
@@ -98,7 +137,7 @@ test "a worker reports just while it has one version of every sender's summary" 
         if pages.is_same(given[sender][0]) {
           receiver.add_summary(pages.summary(sender))
         } else {
-          expect receiver.add_summary(pages.summary(sender)) fails _
+          expect receiver.add_summary(pages.summary(sender)) fails ConflictingSummaries { sender }
         }
       }
       :repeat_first(sender) => if given[sender].first() is some(first) {
@@ -107,12 +146,16 @@ test "a worker reports just while it has one version of every sender's summary" 
       }
     }
 
-    lowest = given.find_where(all => all.any(a => all.any(b => not a.is_same(b))))
+    if given.find_where(all => all.any(a => all.any(b => not a.is_same(b)))) is some(lowest) {
+      expect_conflict(receiver, lowest)
+      continue
+    }
+
     missing = given.count(all => all.is_empty())
     for side in Side.all {
-      if lowest is not none or missing > 0 {
-        expect receiver.unmatched_keys(side) fails _
-        expect receiver.keys_of_unmatched_records(side) fails _
+      if missing > 0 {
+        expect receiver.unmatched_keys(side) fails SendersUnfinished { count: missing }
+        expect receiver.keys_of_unmatched_records(side) fails SendersUnfinished { count: missing }
       } else {
         _ = receiver.unmatched_keys(side)
         _ = receiver.keys_of_unmatched_records(side)

@@ -2,7 +2,8 @@
 
 import skewjoin { Count, Counts, PlanError, plan }
 import ../helpers {
-  KeyNumber, Workers, counts_of, counts_that_fit, least_limit, numbered_counts, zipf_counts,
+  KeyNumber, Workers, alike_counts, counts_of, counts_that_fit, least_limit, numbered_counts,
+  zipf_counts,
 }
 
 fn flooded_counts() -> Counts {
@@ -203,4 +204,31 @@ test "the order of counting doesn't change the least limit or its plan" (
   expect least == least_limit(() => plan(backward, workers, 1, record_limit: 0))
   expect plan(forward, workers, 1, record_limit: least)
     == plan(backward, workers, 1, record_limit: least)
+}
+
+// With 1,000 workers, each key is just under the default threshold.
+fn barely_light_counts() -> Counts { alike_counts(64_001, 1000, 1000) }
+
+test "a limit that's too low for the default threshold is planned with a threshold of 1" {
+  (counts, limit) = (barely_light_counts(), each(150_000, 129_000, 177_999))
+  made = plan(counts, 1000, 1, record_limit: limit)
+  expect made.heavy_threshold == 1 and made.need == 129_000
+  expect made.forecast.peak_load() == 64_508_000
+  expect made == plan(counts, 1000, 1, heavy_threshold: 1, record_limit: limit)
+}
+
+test "if that's refused too, the least limit is the lower of the two" {
+  (counts, limit) = (barely_light_counts(), each(128_999, 0))
+  expect plan(counts, 1000, 1, record_limit: limit) fails :limit_too_low(129_000)
+}
+
+test "the default threshold stays if the limit is enough for it" {
+  made = plan(barely_light_counts(), 1000, 1, record_limit: each<Int?>(none, 178_000))
+  expect made.routing.grids.is_empty() and made.heavy_threshold == 1_004_016
+  expect made.need == 178_000 and made.forecast.peak_load() == 89_356_000
+}
+
+test "a threshold that's given stands, even if the limit is then refused" {
+  counts = barely_light_counts()
+  expect plan(counts, 1000, 1, 1_004_016, record_limit: 150_000) fails :limit_too_low(178_000)
 }

@@ -493,6 +493,18 @@ pub fn plan_without_and_with(settings: Settings, limit: Int) -> (Answer, Answer)
   (settings.answer(none), settings.answer(limit))
 }
 
+// A threshold that the caller never chose doesn't get a limit refused: a threshold of 1, which
+// makes every key with a record heavy, would do no better.
+pub fn plan_by_default_and_finely(settings: Settings, limit: Int) -> (Answer, Answer) {
+  require settings.heavy_threshold is none
+
+  claim if succeeds and result.0 is :too_low(least) {
+    result.1 is :too_low(fine_least) and least <= fine_least
+  }
+
+  (settings.answer(limit), Settings { ..settings, heavy_threshold: 1 }.answer(limit))
+}
+
 pub type Reply = planned(Plan) | refused(PlanError)
 
 fn Settings.reply(self, limit: Int?, earlier_routing: Routing?) -> Reply {

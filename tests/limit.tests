@@ -232,3 +232,26 @@ test "a threshold that's given stands, even if the limit is then refused" {
   counts = barely_light_counts()
   expect plan(counts, 1000, 1, 1_004_016, record_limit: 150_000) fails :limit_too_low(178_000)
 }
+
+test "however many light keys there are, no limit is refused that a threshold of 1 would meet" (
+  rows: List<(KeyNumber, u8, u8)>,
+  light: (u8, u8),
+  extra_keys: u8,
+  workers: Workers,
+  copy_cost: u8,
+  seed: u64,
+  senders: Senders,
+) {
+  var counts = alike_counts(64 * workers + extra_keys, light.0, light.1)
+  for (number, left, right) in rows.first_items(3) {
+    counts.add(:left, "k{number}", left)
+    counts.add(:right, "k{number}", right)
+  }
+
+  least = least_limit(() => plan(counts, workers, copy_cost, none, seed, 0, senders)) else 0
+  fine_least = least_limit(() => plan(counts, workers, copy_cost, 1, seed, 0, senders)) else 0
+  expect least <= fine_least
+  for limit in [least, fine_least] {
+    expect plan(counts, workers, copy_cost, none, seed, limit, senders).need <= limit
+  }
+}

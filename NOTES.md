@@ -27,7 +27,7 @@ The ticket for the earlier routing gives three conditions for keeping it. A rout
 - The lines below on how keys are cut and placed, and on the plan without a limit, are about fresh plans. A kept routing may have more rows or columns than a key now has records, no grid for a key that's now heavy, or grids where hashing would do as well.
 - The cost of copying is a whole number of pairs, charged to a worker for each record that's sent to it.
 - The package works out the heaviness threshold, as 1/64 of an even share of the join, and the caller may give another, which always stands.
-- If the plan without a limit doesn't fit, the default threshold is lowered just until every key is heavy that has a record and at least 1/64 of an even share of the counted records. That's done even if a plan would fit without it, and the plan gives the lowered threshold even if it has no grids.
+- If the plan without a limit doesn't fit, the default threshold is lowered just until every key is heavy that has a record and at least 1/64 of an even share of the counted records. That's done even if a plan would fit without it, and the plan gives the lowered threshold even if it has no grids. If the limit is too low even then, the plan is the one for a threshold of 1.
 - A worker's need is its forecast records on both sides, plus spare room. With several senders, each of its tiles adds the number of senders if the grid has several rows, and again if it has several columns. A plan's need is the largest of its workers', and it fits if that's at most the limit.
 - If the plan without a limit doesn't fit, the planner looks for the lowest peak among plans that do. That search and the one for the least limit each stop within 1% of a figure that can't be beaten, or that they failed to meet. They're greedy, so a higher limit doesn't always give a lower peak.
 - The need only holds for records that go through Routers numbered from 0 to one less than the number of senders.

@@ -44,7 +44,7 @@ plan = skewjoin.plan(counts, 200, 1, record_limit: 600_000, senders: 10) catch :
 
 - **`senders`** is how many Routers you'll use, from 1, the default, to 1,000,000. Number them from 0. They don't coordinate, so with several, each of a worker's tiles adds `senders` to its need if the grid has several rows, and again if it has several columns. The need doesn't cover turns that you choose for `routing.route`.
 - **If the plan without a limit fits,** that's the one you get. Otherwise the planner looks for the lowest peak load that fits, which may be above plain hashing's if hashing doesn't fit.
-- **The default threshold is then lowered,** just until every key with 1/64 of an even share of the records is heavy. `plan.heavy_threshold` is the one that was used. A threshold that you give always stands, and can keep a flood of records on one worker.
+- **The default threshold is then lowered,** just until every key with 1/64 of an even share of the records is heavy. If the limit is too low even then, you get the plan for a threshold of 1, or if that's refused too, the lower of the two least limits. Such a call takes as long as both tries. `plan.heavy_threshold` is the one that was used. A threshold that you give always stands, and can keep a flood of records on one worker.
 - **A limit that's too low** is refused with `:limit_too_low(least)`. Every limit from `least` up is planned. Close to it, the peak load can be many times higher, so look at the forecast. A negative limit is refused with `:negative_limit`, and a bad number of senders with `:senders_out_of_range`.
 - **The limit is a promise about the counts.** If they're wrong, a worker may be sent more, and no record is dropped.
 
@@ -88,7 +88,8 @@ They also stop at the network. It's up to you to deliver every record once, and 
 - A plan's need is the largest of its workers' forecast records plus spare room. If the counts are exact, no worker is sent more than that, however the records are divided among the senders' Routers.
 - The need is never above the limit. This is checked on every call: the planner works out the need of the routing that it's about to return, and would panic if it were over.
 - A limit that's too low is refused with a least limit. Every limit from that number up is planned, and every one from 0 to just below it is refused with the same number. The least limit is never above the need of the plan without a limit, or of plain hashing.
-- With no earlier routing, if the plan without a limit fits, it's the one that's returned. If not, the default threshold is lowered just until every key is heavy that has a record and at least 1/64 of an even share of all the records. A threshold that you give always stands.
+- With no earlier routing, if the plan without a limit fits, it's the one that's returned. If not, the default threshold is lowered just until every key is heavy that has a record and at least 1/64 of an even share of all the records, or else to 1, which only happens if plain hashing doesn't fit. A threshold that you give always stands.
+- With no threshold and no earlier routing, a limit is only too low if it's too low for a threshold of 1 as well, and the least limit is no higher than with that threshold.
 
 **An earlier routing**
 - You get either that routing unchanged, with the fresh plan's threshold and peak if hashed, or exactly the fresh plan. `kept_earlier_routing` says which, and is false if you gave none.
@@ -112,6 +113,7 @@ They also stop at the network. It's up to you to deliver every record once, and 
 - Balance, including that a heavy key is cut at all. The search is greedy, and needn't find the best plan. On the small joins tried, it's within a quarter of an exhaustive search, and on Zipf-distributed keys within 5% of an even share, with several seeds. Other joins can be further off. If every key is just under the default threshold, hashing can put the busiest of 1,000 workers 40% over an even share. Where the search stops, and how few copies a grid makes, are only tested too.
 - That when all keys are heavy and alike, the peak is at most 5% above the plain plan's, which NOTES.md describes. It's compared with a slow model on generated joins of up to 200 keys and 60 workers, and so are keys that are only nearly alike and have light ones beside them. For alike keys, the fresh peak is also tested to be low enough that a kept routing's extra 3% stays within the 5%.
 - How low the least limit is, and the peak within a limit. The search is greedy. On nine in ten of the small joins tried, both are within 5% of an exhaustive search, but the worst can be far off. On one small join, raising the limit by under 1% more than tripled the peak (REVIEWS.md). With alike heavy keys, one sender and a limit 5% or more above the plain plan's need, the peak is compared with the plain plan's as above.
+- That a threshold of 1 is only used if the limit is too low for the lowered default, and that the plan or the least limit is then the one described above.
 - That without a limit, the number of senders changes only the need.
 - That sharing out leftover keys never raises the forecast's peak. The planner checks its own figures for that on every call, and tests compare them with the tiles that it placed, and with peaks recorded from the version before.
 - That senders with equal shares of a key put a tile off by at most 3 records on each side. It's tried on generated joins with up to 120 senders and workers, and on an example with 1,000 workers. The error grows slowly beyond that, to about 4 with 10,000 rows.

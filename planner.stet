@@ -20,6 +20,9 @@ import ./work { CopyCost, checked_load, exact_load, load }
 // for each worker.
 const heavy_keys_per_worker = 64
 
+// At this threshold, every key that has a record is heavy.
+const finest_threshold = 1
+
 // Planning takes memory for each worker, and running out would stop the caller's whole program.
 const max_workers = 1_000_000
 
@@ -133,6 +136,19 @@ pub fn plan(
 
 // Returns the plan that the caller gets if they give no earlier routing.
 fn Join.fresh_plan(self, total: Count, heavy_threshold: Int?, record_limit: Int?) -> Plan
+    fails PlanError {
+  @plan_at_threshold(total, heavy_threshold, record_limit) catch :limit_too_low(least) {
+    if heavy_threshold is not none { fail :limit_too_low(least) }
+
+    // The hash can pile up light keys on one worker. Placing every key avoids that, but is slow.
+    @plan_at_threshold(total, finest_threshold, record_limit) catch :limit_too_low(fine_least) {
+      fail :limit_too_low(min(least, fine_least))
+    }
+  }
+}
+
+// Plans with this threshold, or if there's none, with the default, which a limit may lower.
+fn Join.plan_at_threshold(self, total: Count, heavy_threshold: Int?, record_limit: Int?) -> Plan
     fails PlanError {
   threshold = heavy_threshold else heavy_part(total, @workers)
   unlimited = @unlimited_plan(threshold)

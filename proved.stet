@@ -483,6 +483,9 @@ pub fn plan_without_and_with(settings: Settings, limit: Int) -> (Answer, Answer)
             settings.workers,
             settings.copy_cost,
           )
+          or (limited.heavy_threshold == 1 and any worker in 0..settings.workers {
+            limit < records_if_hashed(tallies.entry_list(), settings.workers, settings.seed, worker)
+          })
       }
       :too_low(least) => least <= unlimited.need and any worker in 0..settings.workers {
         least <= records_if_hashed(tallies.entry_list(), settings.workers, settings.seed, worker)

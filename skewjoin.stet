@@ -44,7 +44,8 @@ pub type ConflictingSummaries = receiver.ConflictingSummaries
 //
 // If the counts are right, no worker is sent more than `record_limit` records. A limit that's too
 // low is refused, with the least that isn't. If the plan without a limit doesn't fit, the default
-// threshold is lowered until keys with 1/64 of an even share of the records are heavy too.
+// threshold is lowered until keys with 1/64 of an even share of the records are heavy too. If the
+// limit is too low even then, a threshold of 1 is tried. A threshold that's given always stands.
 // `senders` is how many Routers will send the records, from 1 to 1,000,000.
 //
 // `earlier_routing` is kept, unchanged, if it has these workers and this seed, fits any limit, and

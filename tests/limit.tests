@@ -143,27 +143,6 @@ test "it's lowered for a key with 1/64 of an even share of the records, and no f
     == Set.of(["hot", "null", "at"].map(key => "{key}"))
 }
 
-test "the threshold is the highest that makes every key with many records heavy" (
-  rows: List<(KeyNumber, u8, u8)>,
-  workers: Workers,
-  copy_cost: u8,
-) {
-  counts = numbered_counts(rows)
-  unlimited = plan(counts, workers, copy_cost)
-  least = least_limit(() => plan(counts, workers, copy_cost, record_limit: 0)) else 0
-
-  var expected = unlimited.heavy_threshold
-  total = rows.sum(((_, left, right)) => Int(left) + right)
-  for _, key in counts.tallies {
-    records = key.left + key.right
-    if least < unlimited.need and records > 0 and records * 64 * workers >= total {
-      expected = min(expected, key.left * key.right + records * (1 + Int(copy_cost)))
-    }
-  }
-
-  expect plan(counts, workers, copy_cost, record_limit: least).heavy_threshold == expected
-}
-
 test "the largest joins that fit in an Int are planned with their least limit" {
   (left, right, copy_cost) = each(
     (Int.max_value() - 9, 0, 0),

@@ -1,0 +1,48 @@
+// A caller can't see the least limit of the default threshold alone, so these tests are here.
+
+import ./helpers { KeyNumber, Workers, least_limit, numbered_counts }
+
+test "the threshold is the highest that makes every key with many records heavy" (
+  rows: List<(KeyNumber, u8, u8)>,
+  workers: Workers,
+  copy_cost: u8,
+) {
+  counts = numbered_counts(rows)
+  join = Join { counts, workers, copy_cost, seed: 0, senders: 1 }
+  total = try total_load(counts, copy_cost)
+  unlimited = join.fresh_plan(total, none, none)
+  least = least_limit(() => join.plan_at_threshold(total, none, 0)) else 0
+
+  var expected = unlimited.heavy_threshold
+  all_records = rows.sum(((_, left, right)) => Int(left) + right)
+  for _, key in counts.tallies {
+    records = key.left + key.right
+    if least < unlimited.need and records > 0 and records * 64 * workers >= all_records {
+      expected = min(expected, key.left * key.right + records * (1 + Int(copy_cost)))
+    }
+  }
+
+  expect join.fresh_plan(total, none, least).heavy_threshold == expected
+}
+
+test "a threshold of 1 is used just for the limits that are too low for the default" (
+  rows: List<(KeyNumber, u8, u8)>,
+  light_keys: u8,
+  workers: Workers,
+  copy_cost: u8,
+  seed: u64,
+) {
+  var counts = numbered_counts(rows)
+  for number in 0..light_keys { counts.add(:left, "light {number}") }
+  join = Join { counts, workers, copy_cost, seed, senders: 1 }
+  total = try total_load(counts, copy_cost)
+
+  least = least_limit(() => join.plan_at_threshold(total, none, 0)) else return
+  expect join.fresh_plan(total, none, least) == join.plan_at_threshold(total, none, least)
+
+  fine_least = try least_limit(() => join.fresh_plan(total, 1, 0))
+  expect least_limit(() => join.fresh_plan(total, none, 0)) == min(least, fine_least)
+  if fine_least < least {
+    expect join.fresh_plan(total, none, least - 1) == join.fresh_plan(total, 1, least - 1)
+  }
+}

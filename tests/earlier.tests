@@ -192,3 +192,45 @@ test "it's only kept if its need fits in an Int" {
   expect plan(counts, 2, 0, heavy, senders: 2, earlier_routing: earlier)
     == plan(counts, 2, 0, heavy, senders: 2)
 }
+
+fn tight_counts(first: Int) -> Counts {
+  counts_of([("k0", first, 0), ("k1", 2000, 1000), ("k2", 0, 2000)])
+}
+
+// It cuts all three keys. Once "k0" has fallen to 2,970, no fresh plan needs under 1,833 records.
+fn tight_routing() -> Routing { plan(tight_counts(3000), 6, 1, record_limit: 1700).routing }
+
+test "if the limit is too low for any fresh plan, an earlier routing that fits is kept" {
+  limit = each(1700, 1667, 1832)
+  expect plan(tight_counts(2970), 6, 1, record_limit: limit) fails :limit_too_low(1833)
+
+  kept = plan(tight_counts(2970), 6, 1, record_limit: limit, earlier_routing: tight_routing())
+  expect kept.kept_earlier_routing and kept.routing == tight_routing()
+  expect kept.need == 1667 and kept.forecast.peak_load() == 670_334
+  expect kept.heavy_threshold == 1 and kept.peak_load_if_hashed == 2_006_000
+}
+
+test "its need is then the least limit, and a limit that a fresh plan fits gets that plan" {
+  (counts, earlier) = (tight_counts(2970), tight_routing())
+  expect plan(counts, 6, 1, record_limit: 1666, earlier_routing: earlier) fails :limit_too_low(1667)
+
+  made = plan(counts, 6, 1, record_limit: 1833, earlier_routing: earlier)
+  expect made == plan(counts, 6, 1, record_limit: 1833) and made.forecast.peak_load() == 503_666
+}
+
+test "it still has to have the workers and the seed, and cut no key that's light or missing" {
+  (counts, earlier) = (tight_counts(2970), tight_routing())
+  kept = plan(counts, 6, 1, 4000, 0, 1700, 1, earlier)
+  expect kept.kept_earlier_routing and kept.heavy_threshold == 4000
+
+  expect plan(counts, 6, 1, 4001, 0, 1700, 1, earlier) fails :limit_too_low(2000)
+  expect plan(counts, 6, 1, none, 1, 1700, 1, earlier) fails :limit_too_low(1833)
+
+  wider = try Routing.of(7, 0, earlier.grids)
+  expect plan(counts, 6, 1, none, 0, 1700, 1, wider) fails :limit_too_low(1833)
+
+  var grids = copy earlier.grids
+  grids["gone"] = try Grid.of([[0, 1]])
+  cuts_missing_key = try Routing.of(6, 0, grids)
+  expect plan(counts, 6, 1, none, 0, 1700, 1, cuts_missing_key) fails :limit_too_low(1833)
+}

@@ -1,4 +1,4 @@
-// Says, for claims, when an earlier routing is to be kept in place of the fresh plan's.
+// Says, for claims, when an earlier routing is to be kept.
 
 import ./counts { Counts }
 import ./forecast { grid_copies, routed_load }
@@ -6,6 +6,25 @@ import ./need { records_if_hashed, worker_need }
 import ./planner { Plan, is_heavy }
 import ./routing { Routing }
 
+// What every kept routing has to meet. That keeps rules 2 and 5 of NOTES.md true.
+pub spec fn is_reusable(
+  earlier: Routing,
+  counts: Counts,
+  workers: Int,
+  copy_cost: Int,
+  threshold: Int,
+  seed: u64,
+) -> Bool {
+  earlier.workers == workers
+    and earlier.seed == seed
+    and grid_copies(earlier.grids.entry_list(), counts, :left) <= Int.max_value()
+    and grid_copies(earlier.grids.entry_list(), counts, :right) <= Int.max_value()
+    and every key, _ in earlier.grids {
+      if earlier.is_cut(key) { is_heavy(counts, key, threshold, copy_cost) }
+    }
+}
+
+// Whether it's to be kept in place of this fresh plan's.
 pub spec fn should_keep(
   earlier: Routing,
   fresh: Plan,
@@ -25,11 +44,7 @@ pub spec fn should_keep(
     worker_need(earlier, keys, senders, worker) <= (limit else Int.max_value())
   }
 
-  // The rest keep rules 2, 4 and 5 of NOTES.md true.
-  cuts_only_heavy_keys = every key, _ in earlier.grids {
-    if earlier.is_cut(key) { is_heavy(counts, key, fresh.heavy_threshold, copy_cost) }
-  }
-
+  // These two keep rule 4 true.
   is_no_busier_than_hashing = every worker in 0..workers {
     routed_load(earlier, keys, copy_cost, worker) <= fresh.peak_load_if_hashed
   }
@@ -38,12 +53,8 @@ pub spec fn should_keep(
     limit is none or records_if_hashed(keys, workers, seed, worker) <= (limit else 0)
   }
 
-  earlier.workers == workers
-    and earlier.seed == seed
+  is_reusable(earlier, counts, workers, copy_cost, fresh.heavy_threshold, seed)
     and is_nearly_as_good
     and fits
-    and cuts_only_heavy_keys
     and (is_no_busier_than_hashing or not hashing_fits)
-    and grid_copies(earlier.grids.entry_list(), counts, :left) <= Int.max_value()
-    and grid_copies(earlier.grids.entry_list(), counts, :right) <= Int.max_value()
 }

@@ -8,7 +8,7 @@ import ./forecast {
   Assignment, KeyCount, arrivals, routed_copies, load_if_hashed, no_grids_is_hashing, pairs_of,
   routed_load,
 }
-import ./keeping { should_keep }
+import ./keeping { is_reusable, should_keep }
 import ./need { no_grids_needs_hashed_records, records_if_hashed, spare_for, worker_need }
 import ./planner { Plan, PlanError, is_lowered_for_floods }
 import ./receiver { Receiver }
@@ -442,9 +442,9 @@ pub data Settings {
 
 pub type Answer = planned(Plan) | too_low(Int)
 
-fn Settings.answer(self, limit: Int?) -> Answer {
+fn Settings.answer(self, limit: Int?, earlier_routing: Routing? = none) -> Answer {
   made = skewjoin.plan(
-    @counts, @workers, @copy_cost, @heavy_threshold, @seed, limit, @senders,
+    @counts, @workers, @copy_cost, @heavy_threshold, @seed, limit, @senders, earlier_routing,
   ) catch :limit_too_low(least) {
     return :too_low(least)
   }
@@ -453,7 +453,12 @@ fn Settings.answer(self, limit: Int?) -> Answer {
 }
 
 // Once one limit has been refused, the answer to any other is known.
-pub fn try_two_limits(settings: Settings, first: Int, second: Int) -> (Answer, Answer) {
+pub fn try_two_limits(
+  settings: Settings,
+  earlier_routing: Routing?,
+  first: Int,
+  second: Int,
+) -> (Answer, Answer) {
   claim if succeeds and result.0 is :too_low(least) {
     first < least
       and if second < least {
@@ -463,7 +468,7 @@ pub fn try_two_limits(settings: Settings, first: Int, second: Int) -> (Answer, A
       }
   }
 
-  (settings.answer(first), settings.answer(second))
+  (settings.answer(first, earlier_routing), settings.answer(second, earlier_routing))
 }
 
 // How a plan with a limit, or its refusal, compares with the plan without one.
@@ -522,7 +527,10 @@ fn Settings.reply(self, limit: Int?, earlier_routing: Routing?) -> Reply {
 
 // How a plan with an earlier routing, or its refusal, compares with the fresh one.
 pub fn plan_fresh_and_again(settings: Settings, limit: Int?, earlier: Routing) -> (Reply, Reply) {
-  claim if result.0 is :refused(problem) { result.1 is :refused(again) and again == problem }
+  claim if result.0 is :refused(problem) and problem is not :limit_too_low(_) {
+    result.1 is :refused(again) and again == problem
+  }
+
   claim if result.0 is :planned(fresh) {
     not fresh.kept_earlier_routing
       and result.1 is :planned(again)
@@ -547,6 +555,41 @@ pub fn plan_fresh_and_again(settings: Settings, limit: Int?, earlier: Routing) -
   }
 
   (settings.reply(limit, none), settings.reply(limit, earlier))
+}
+
+// What an earlier routing does for a limit that's too low for any fresh plan.
+pub fn refuse_fresh_and_try_earlier(
+  settings: Settings,
+  limit: Int,
+  earlier: Routing,
+) -> (Answer, Answer) {
+  spec counts = settings.counts
+  spec keys = counts.tallies.entry_list()
+  spec threshold = settings.heavy_threshold else 1
+  spec can_reuse =
+    is_reusable(earlier, counts, settings.workers, settings.copy_cost, threshold, settings.seed)
+
+  claim if succeeds and result.0 is :too_low(_) and result.1 is :planned(kept) {
+    can_reuse and kept.kept_earlier_routing and kept.heavy_threshold == threshold
+  }
+
+  // The least limit is the lower of the fresh one and a reusable routing's need. So one that fits
+  // is never refused.
+  claim if succeeds and result.0 is :too_low(fresh_least) and result.1 is :too_low(least) {
+    fits_least = every worker in 0..earlier.workers {
+      worker_need(earlier, keys, settings.senders, worker) <= least
+    }
+
+    fits_less = every worker in 0..earlier.workers {
+      worker_need(earlier, keys, settings.senders, worker) < least
+    }
+
+    limit < least <= fresh_least
+      and (least == fresh_least or (can_reuse and fits_least))
+      and not (can_reuse and fits_less)
+  }
+
+  (settings.answer(limit), settings.answer(limit, earlier))
 }
 
 spec fn total_sent(shards: [List<Record>], record: Record) -> Int {

@@ -47,6 +47,19 @@ fn need_of(routing: Routing, forecast: Forecast, senders: Int) -> Int {
   needs.max() else 0
 }
 
+fn copies_light_key(routing: Routing, counts: Counts, copy_cost: Int, threshold: Int) -> Bool {
+  routing.grids.any((key, _) => {
+    Tally { left, right } = counts.of(key)
+    is_light = left * right + (left + right) * (1 + copy_cost) < threshold
+    is_copied = Side.all.any(side => routing.route(side, key, 0).size > 1)
+    is_copied and (is_light or not counts.tallies.has(key))
+  })
+}
+
+fn without_grids(routing: Routing) -> Routing {
+  Routing.of(routing.workers, routing.seed, Map()) else panic("it has no grids")
+}
+
 // The slow model, for a routing that has the fresh plan's workers and seed.
 fn expected_plan(
   earlier: Routing,
@@ -62,21 +75,67 @@ fn expected_plan(
   if forecast.peak_load() * 100 > fresh.forecast.peak_load() * 103 or need > room { return fresh }
 
   // Rule 2 of NOTES.md.
-  for key, _ in earlier.grids {
-    Tally { left, right } = counts.of(key)
-    is_light = left * right + (left + right) * (1 + copy_cost) < fresh.heavy_threshold
-    is_copied = Side.all.any(side => earlier.route(side, key, 0).size > 1)
-    if is_copied and (is_light or not counts.tallies.has(key)) { return fresh }
-  }
+  if copies_light_key(earlier, counts, copy_cost, fresh.heavy_threshold) { return fresh }
 
   // Rule 4.
-  hashing = Routing.of(earlier.workers, earlier.seed, Map()) else panic("it has no grids")
+  hashing = without_grids(earlier)
   hashed = measure(hashing, counts, copy_cost)
   if forecast.peak_load() > hashed.peak_load() and need_of(hashing, hashed, senders) <= room {
     return fresh
   }
 
   Plan { ..fresh, routing: earlier, forecast, need, kept_earlier_routing: true }
+}
+
+// The model's plan for when no fresh one fits, whatever its own need.
+fn last_resort(
+  earlier: Routing,
+  counts: Counts,
+  copy_cost: Int,
+  given: Int?,
+  senders: Int,
+) -> Plan? {
+  heavy_threshold = given else 1
+  if copies_light_key(earlier, counts, copy_cost, heavy_threshold) { return none }
+
+  forecast = measure(earlier, counts, copy_cost)
+  Plan {
+    routing: earlier,
+    forecast,
+    heavy_threshold,
+    peak_load_if_hashed: measure(without_grids(earlier), counts, copy_cost).peak_load(),
+    need: need_of(earlier, forecast, senders),
+    kept_earlier_routing: true,
+  }
+}
+
+// Tries no limit, and those on each side of the fresh least limit and of the routing's need.
+fn expect_as_model(earlier: Routing, counts: Counts, copy_cost: Int, given: Int?, senders: Int) {
+  (workers, seed) = (earlier.workers, earlier.seed)
+  least = least_limit(() => plan(counts, workers, copy_cost, given, seed, 0, senders)) else 0
+  need = need_of(earlier, measure(earlier, counts, copy_cost), senders)
+
+  limits: List<Int?> = [none, least, max(least - 1, 0), need, max(need - 1, 0)]
+  for limit in limits {
+    if (limit else least) < least {
+      kept = last_resort(earlier, counts, copy_cost, given, senders)
+      lowest = if kept is none { least } else { min(least, need) }
+      if (limit else lowest) < lowest {
+        expect plan(
+          counts, workers, copy_cost, given, seed, limit, senders, earlier,
+        ) fails PlanError.limit_too_low(lowest)
+      } else {
+        expect plan(counts, workers, copy_cost, given, seed, limit, senders, earlier) == kept
+      }
+
+      continue
+    }
+
+    fresh = plan(counts, workers, copy_cost, given, seed, limit, senders)
+    made = plan(counts, workers, copy_cost, given, seed, limit, senders, earlier)
+    expect made == expected_plan(earlier, fresh, counts, copy_cost, limit, senders)
+    expect not made.kept_earlier_routing or json.encode(made.routing) == json.encode(earlier)
+  }
 }
 
 test "as the counts drift, the earlier routing is kept just when the model keeps it" (
@@ -93,23 +152,26 @@ test "as the counts drift, the earlier routing is kept just when the model keeps
   earlier =
     plan(numbered_counts(rows + lost.first_items(1)), workers, copy_cost, seed: seed).routing
   counts = numbered_counts(rows + gained.map(((key, left, right)) => (key, left / 32, right / 32)))
-  least = least_limit(() => plan(counts, workers, copy_cost, given, seed, 0, senders)) else 0
-  need = need_of(earlier, measure(earlier, counts, copy_cost), senders)
+  expect_as_model(earlier, counts, copy_cost, given, senders)
+}
 
-  limits: List<Int?> = [none, least, max(least - 1, 0), need, max(need - 1, 0)]
-  for limit in limits {
-    if (limit else least) < least {
-      expect plan(
-        counts, workers, copy_cost, given, seed, limit, senders, earlier,
-      ) fails PlanError.limit_too_low(least)
-      continue
-    }
+test "so is the tightest of several routings for nearby counts, which may beat any fresh plan" (
+  rows: List<(KeyNumber, u8, u8)>,
+  workers: Workers,
+  copy_cost: u8,
+  threshold: u8?,
+  seed: u64,
+  senders: Senders,
+) {
+  counts = numbered_counts(rows.first_items(4))
+  routings = List.filled_by(8, extra => {
+    before = numbered_counts(rows.first_items(4) + [(rows.first()?.0 else 0, u8(extra), 1)])
+    least = least_limit(() => plan(before, workers, extra, none, seed, 0, senders))
+    plan(before, workers, extra, none, seed, least, senders).routing
+  })
 
-    fresh = plan(counts, workers, copy_cost, given, seed, limit, senders)
-    made = plan(counts, workers, copy_cost, given, seed, limit, senders, earlier)
-    expect made == expected_plan(earlier, fresh, counts, copy_cost, limit, senders)
-    expect not made.kept_earlier_routing or json.encode(made.routing) == json.encode(earlier)
-  }
+  tightest = try routings.min_by(routing => need_of(routing, measure(routing, counts, 0), senders))
+  expect_as_model(tightest, counts, copy_cost, threshold.map(load => Int(load)), senders)
 }
 
 test "any plan's routing is kept if nothing has changed, and is safe to give for any other counts" (

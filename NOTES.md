@@ -15,15 +15,16 @@ The ticket for the earlier routing gives three conditions for keeping it. A rout
 7. A number of workers is either planned for or refused, and those from 1 to 1,000,000 are never refused for being too many.
 8. When all keys are heavy and have the same counts, the busiest worker's load is at most 5% above the plain plan's. In the plain plan, every worker takes the same number of whole keys, as many as will go round. Each key that's left over gets its own group of workers, all groups the same size and as large as they can be, and is cut into the grid with the lightest largest tile that fits its group. A limit on records outranks this rule. But with one sender and a limit that's at least 5% above the plain plan's need, the join is planned and the rule holds.
 9. If the counts are right, no worker is sent more records than the plan's need, however the records are divided among the senders. The need is never above the caller's limit. If the counts are wrong, a worker may be sent more, and no record is dropped.
-10. A limit is too low exactly when it's below the least limit, which depends on the counts and the other settings, and not on the limit that was tried. The least limit is never above the need of the fresh plan without a limit, or of plain hashing.
+10. With or without an earlier routing, a limit is too low exactly when it's below the least limit, which depends on the counts and the other settings, and not on the limit that was tried. The least limit is never above the need of the fresh plan without a limit, or of plain hashing.
 11. If the fresh plan without a limit fits, it's also the fresh plan with that limit, with the same threshold. Without a limit, the number of senders changes only the need.
-12. The caller gets either the earlier routing unchanged or exactly the fresh plan, and is told which. The fresh plan is the one that they'd get with no earlier routing. Giving one changes no refusal, and not the least limit.
-13. An earlier routing never raises the peak by more than 3%. Rules 1 to 9 hold for a kept plan too, on the new counts.
+12. The caller gets either the earlier routing unchanged or exactly the fresh plan, and is told which. The fresh plan is the one that they'd get with no earlier routing. Giving one never raises the least limit, and changes no refusal but that of a limit that's too low.
+13. An earlier routing never raises the peak more than 3% above the fresh plan's, if there is one. Rules 1 to 9 hold for a kept plan too, on the new counts.
 14. A worker that's been given two different summaries from one sender never gives an unmatched report, and a true repeat does no harm.
 
 ## Other rules
 - An earlier routing is kept if it has the workers and the seed that are asked for, its peak on the new counts is at most 3% above the fresh plan's, and its need is within any limit. A kept plan has the fresh plan's threshold and peak if hashed.
 - But it isn't kept if that would break rule 2 or rule 4, or if its copies or its need wouldn't fit in an Int. A grid of one tile copies nothing, so a light or missing key may keep one.
+- If the limit is too low for any fresh plan, the routing's peak doesn't matter, and the plan's threshold is the caller's, or else 1. So a cut key that's counted, but has no records, stops it unless the caller gives a threshold of 0.
 - The lines below on how keys are cut and placed, and on the plan without a limit, are about fresh plans. A kept routing may have more rows or columns than a key now has records, no grid for a key that's now heavy, or grids where hashing would do as well.
 - The cost of copying is a whole number of pairs, charged to a worker for each record that's sent to it.
 - The package works out the heaviness threshold, as 1/64 of an even share of the join, and the caller may give another, which always stands.

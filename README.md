@@ -60,7 +60,7 @@ The *fresh plan* is the one that you'd get without that setting. What's said abo
 - **The routing is kept** if it has the workers and the seed that you ask for, its peak load on the new counts is at most 3% above the fresh plan's, and its need is within any limit. Your plan then has that routing unchanged, its forecast and need for the new counts, and the fresh plan's threshold and `peak_load_if_hashed`.
 - **But it's never kept at the cost of another promise.** It mustn't cut a key that's now below the threshold or missing from the counts, though such a key may keep a grid of one tile. It mustn't be busier than plain hashing, unless hashing doesn't fit your limit. And its copies and its need have to fit in an Int.
 - **Otherwise you get the fresh plan,** which is no error. `kept_earlier_routing` says which you got, and is false if you gave none.
-- **No refusal changes.** A limit below the least is refused even if the earlier routing would fit it.
+- **If your limit is too low for any fresh plan,** the routing is kept if it fits, whatever its peak. The plan's threshold is then yours, or else 1. The routing must still have your workers and seed, cut no key that's missing or below that threshold, and have figures that fit in an Int. If only its need stops it, the least limit is the lower of that need and the fresh plan's least limit. No other refusal changes.
 
 ## Unmatched keys
 A worker that has only a tile can't tell whether a key has no partners, or they all went to other tiles. So for an outer join, send every record through a Router, since `routing.route` alone leaves no summary. A Receiver with no senders panics if it's given a record.
@@ -87,15 +87,15 @@ They also stop at the network. It's up to you to deliver every record once, and 
 **The limit**
 - A plan's need is the largest of its workers' forecast records plus spare room. If the counts are exact, no worker is sent more than that, however the records are divided among the senders' Routers.
 - The need is never above the limit. This is checked on every call: the planner works out the need of the routing that it's about to return, and would panic if it were over.
-- A limit that's too low is refused with a least limit. Every limit from that number up is planned, and every one from 0 to just below it is refused with the same number. The least limit is never above the need of the plan without a limit, or of plain hashing.
+- A limit that's too low is refused with a least limit. Every limit from that number up is planned, and every one from 0 to just below it is refused with the same number. That holds with or without an earlier routing. The least limit is never above the need of the plan without a limit, or of plain hashing.
 - With no earlier routing, if the plan without a limit fits, it's the one that's returned. If not, the default threshold is lowered just until every key is heavy that has a record and at least 1/64 of an even share of all the records, or else to 1, which only happens if plain hashing doesn't fit. A threshold that you give always stands.
 - With no threshold and no earlier routing, a limit is only too low if it's too low for a threshold of 1 as well, and the least limit is no higher than with that threshold.
 
 **An earlier routing**
-- You get either that routing unchanged, with the fresh plan's threshold and peak if hashed, or exactly the fresh plan. `kept_earlier_routing` says which, and is false if you gave none.
-- It's kept exactly when "Planning the same join again" says so. Being within 3% and within your limit isn't always enough, since that section has exceptions.
-- It never raises the forecast's peak by more than 3%.
-- A call is refused with it exactly when it's refused without, for the same reason and with the same least limit.
+- A plan either has that routing unchanged, or is exactly the fresh plan. `kept_earlier_routing` says which, and is false if you gave none.
+- It's kept exactly when "Planning the same join again" says so, with the threshold that it gives. Being within 3% and within your limit isn't always enough, since that section has exceptions.
+- If there's a fresh plan, it never raises the forecast's peak by more than 3%.
+- It never causes a refusal, or raises the least limit. It only prevents the refusal of a limit that's too low, and lowers the least limit exactly as that section says.
 - What's proved here about routing, the need and the forecast holds for a kept plan too, on the new counts. So its need is within your limit.
 
 **Unmatched keys**

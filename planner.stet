@@ -6,7 +6,7 @@ import ./counts { Count, Counts, Tally }
 import ./fitting
 import ./forecast { Forecast, copies_fit, is_hashed_peak, no_grids_is_hashing, predict }
 import ./grid { Grid }
-import ./keeping { should_keep }
+import ./keeping { is_reusable, should_keep }
 import ./need {
   SenderCount, Usage, is_hashed_need, is_largest_need, largest_need, max_senders,
   no_grids_needs_hashed_records,
@@ -129,7 +129,11 @@ pub fn plan(
   if senders < 1 or senders > max_senders { fail :senders_out_of_range }
 
   join = Join { counts, workers, copy_cost, seed, senders }
-  fresh = join.fresh_plan(total, heavy_threshold, record_limit)
+  fresh = join.fresh_plan(total, heavy_threshold, record_limit) catch :limit_too_low(least) {
+    earlier = earlier_routing else fail :limit_too_low(least)
+    return join.last_resort(earlier, heavy_threshold else finest_threshold, record_limit, least)
+  }
+
   earlier = earlier_routing else return fresh
   join.kept_plan(earlier, fresh, record_limit) else fresh
 }
@@ -175,9 +179,7 @@ fn Join.kept_plan(self, earlier: Routing, fresh: Plan, record_limit: Int?) -> Pl
     kept.forecast.peak_load() * 100 <= fresh.forecast.peak_load() * 103
   }
 
-  if earlier.workers != @workers or earlier.seed != @seed { return none }
-  if not @cuts_only_heavy_keys(earlier, fresh.heavy_threshold) { return none }
-  if not copies_fit(earlier, @counts) { return none }
+  if not @can_reuse(earlier, fresh.heavy_threshold) { return none }
 
   forecast = predict(earlier, @counts, @copy_cost)
   peak = forecast.peak_load()
@@ -193,6 +195,36 @@ fn Join.kept_plan(self, earlier: Routing, fresh: Plan, record_limit: Int?) -> Pl
   }
 
   Plan { ..fresh, routing: earlier, forecast, need, kept_earlier_routing: true }
+}
+
+// Returns the plan that keeps the earlier routing, whatever its peak, for a limit that's below the
+// least that a fresh plan needs.
+fn Join.last_resort(
+  self,
+  earlier: Routing,
+  threshold: Int,
+  record_limit: Int?,
+  fresh_least: Int,
+) -> Plan fails PlanError {
+  if not @can_reuse(earlier, threshold) { fail :limit_too_low(fresh_least) }
+
+  forecast = predict(earlier, @counts, @copy_cost)
+  need = largest_need(earlier, @counts, forecast, @senders)
+  if record_limit is some(limit) and need > limit {
+    fail :limit_too_low(Int(min(need, fresh_least)))
+  }
+
+  hashed = @hashed_plan(threshold)
+  Plan { ..hashed, routing: earlier, forecast, need: Int(need), kept_earlier_routing: true }
+}
+
+fn Join.can_reuse(self, earlier: Routing, threshold: Int) -> Bool {
+  claim result == is_reusable(earlier, @counts, @workers, @copy_cost, threshold, @seed)
+
+  earlier.workers == @workers
+    and earlier.seed == @seed
+    and @cuts_only_heavy_keys(earlier, threshold)
+    and copies_fit(earlier, @counts)
 }
 
 // A key that was cut for other counts may now be light or missing, and then mustn't be copied.

@@ -52,6 +52,9 @@ pub type ConflictingSummaries = receiver.ConflictingSummaries
 // has a peak load at most 3% above that of the fresh plan, which is the one made without it.
 // Otherwise the result is the fresh plan, as it is if the routing would copy a key that's now light
 // or uncounted, or be busier than plain hashing where that fits. `kept_earlier_routing` says which.
+//
+// If the limit is too low for any fresh plan, the routing is kept whatever its peak, with the given
+// threshold or else 1. If only its need stops that, the least limit is no more than that need.
 pub fn plan(
   key_counts: Counts,
   workers: Int,

@@ -1,8 +1,8 @@
-// An earlier routing is kept while it's nearly as good as the fresh plan's.
+// An earlier routing is kept while it's nearly as good as the fresh plan, or no fresh plan fits.
 
 import json
-import skewjoin { Counts, Grid, Routing, Side, plan }
-import ../helpers { alike_counts, counts_of, zipf_counts }
+import skewjoin { Counts, Grid, PlanError, Routing, Side, plan }
+import ../helpers { alike_counts, counts_of, least_limit, zipf_counts }
 
 fn square_counts() -> Counts { counts_of([("home", 1000, 1000)]) }
 fn tall_counts() -> Counts { counts_of([("home", 4000, 250)]) }
@@ -90,7 +90,7 @@ test "so does a routing with more workers than can be planned for" {
   expect plan(square_counts(), 4, 2, earlier_routing: earlier) == plan(square_counts(), 4, 2)
 }
 
-test "an earlier routing changes no refusal" {
+test "an earlier routing doesn't excuse a bad setting, or a limit that it doesn't fit" {
   earlier = square_routing()
   expect plan(square_counts(), 0, 2, earlier_routing: earlier) fails :no_workers
   expect plan(tall_counts(), 4, 2, none, 0, 1249, 1, earlier) fails :limit_too_low(1250)
@@ -233,4 +233,12 @@ test "it still has to have the workers and the seed, and cut no key that's light
   grids["gone"] = try Grid.of([[0, 1]])
   cuts_missing_key = try Routing.of(6, 0, grids)
   expect plan(counts, 6, 1, none, 0, 1700, 1, cuts_missing_key) fails :limit_too_low(1833)
+}
+
+test "a routing whose need or copies overflow leaves the least limit as it is" {
+  counts = counts_of([("hot", Int.max_value() - 1, 0)])
+  least = try least_limit(() => plan(counts, 3, 0, none, 0, 0, 2))
+
+  earlier = routing_of(3, [("hot", each<List<List<Int>>>([[0, 1]], [[0, 1, 2]]))])
+  expect plan(counts, 3, 0, none, 0, 0, 2, earlier) fails PlanError.limit_too_low(least)
 }

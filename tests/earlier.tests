@@ -242,3 +242,36 @@ test "a routing whose need or copies overflow leaves the least limit as it is" {
   earlier = routing_of(3, [("hot", each<List<List<Int>>>([[0, 1]], [[0, 1, 2]]))])
   expect plan(counts, 3, 0, none, 0, 0, 2, earlier) fails PlanError.limit_too_low(least)
 }
+
+test "it's kept if the default threshold creeps past a cut key, but not if a given one does" {
+  earlier = plan(zipf_counts(), 64, 10, record_limit: 237_500).routing
+  var counts = zipf_counts()
+  counts.add(:left, "k1", 20_000)
+  expect plan(counts, 64, 10, record_limit: 250_000).heavy_threshold == 357_809
+
+  kept = plan(counts, 64, 10, record_limit: 250_000, earlier_routing: earlier)
+  expect kept.kept_earlier_routing and kept.routing == earlier
+  expect kept.forecast.peak_load() == 2_641_798_516
+  expect kept.need == 237_498 and kept.heavy_threshold == 357_227
+
+  made = plan(counts, 64, 10, 357_809, record_limit: 250_000, earlier_routing: earlier)
+  expect made == plan(counts, 64, 10, 357_809, record_limit: 250_000)
+  expect made.forecast.peak_load() == 2_619_482_244
+}
+
+test "a cut key may have exactly 90% of the default threshold, and no less" {
+  earlier =
+    json.decode<Routing>(`{"workers":2,"seed":0,"grids":[["YQ==",[[0],[1]]],["Yg==",[[0],[1]]]]}`)
+
+  kept = plan(counts_of([("a", 12_710, 0), ("b", 90, 0)]), 2, 0, earlier_routing: earlier)
+  expect kept.kept_earlier_routing
+  expect kept.forecast.peak_load() == 6400 and kept.heavy_threshold == 90
+
+  lighter = counts_of([("a", 12_711, 0), ("b", 89, 0)])
+  made = plan(lighter, 2, 0, earlier_routing: earlier)
+  expect made == plan(lighter, 2, 0)
+  expect made.forecast.peak_load() == 6444 and made.heavy_threshold == 100
+
+  missing = counts_of([("a", 12_800, 0)])
+  expect plan(missing, 2, 0, earlier_routing: earlier) == plan(missing, 2, 0)
+}

@@ -5,6 +5,7 @@ import ./forecast { grid_copies, routed_load }
 import ./need { records_if_hashed, worker_need }
 import ./planner { Plan, is_heavy }
 import ./routing { Routing }
+import ./work { exact_load }
 
 // What every kept routing has to meet. That keeps rules 2 and 5 of NOTES.md true.
 pub spec fn is_reusable(
@@ -30,6 +31,7 @@ pub spec fn should_keep(
   fresh: Plan,
   counts: Counts,
   copy_cost: Int,
+  given_threshold: Int?,
   limit: Int?,
   senders: Int,
 ) -> Bool {
@@ -53,8 +55,27 @@ pub spec fn should_keep(
     limit is none or records_if_hashed(keys, workers, seed, worker) <= (limit else 0)
   }
 
-  is_reusable(earlier, counts, workers, copy_cost, fresh.heavy_threshold, seed)
+  least_cut_load = given_threshold else (fresh.heavy_threshold * 90).ceil_div(100)
+
+  is_reusable(earlier, counts, workers, copy_cost, least_cut_load, seed)
     and is_nearly_as_good
     and fits
     and (is_no_busier_than_hashing or not hashing_fits)
+}
+
+// Whether `kept` is the lower of the fresh threshold and the load of the lightest key that's cut.
+pub spec fn is_kept_threshold(
+  kept: Int,
+  fresh: Int,
+  earlier: Routing,
+  counts: Counts,
+  copy_cost: Int,
+) -> Bool {
+  kept <= fresh
+    and (every key, _ in earlier.grids {
+      if earlier.is_cut(key) { exact_load(counts.of(key), copy_cost) >= kept }
+    })
+    and (kept == fresh or any key, _ in earlier.grids {
+      earlier.is_cut(key) and exact_load(counts.of(key), copy_cost) == kept
+    })
 }

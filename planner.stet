@@ -135,7 +135,7 @@ pub fn plan(
   }
 
   earlier = earlier_routing else return fresh
-  join.kept_plan(earlier, fresh, record_limit) else fresh
+  join.kept_plan(earlier, fresh, heavy_threshold, record_limit) else fresh
 }
 
 // Returns the plan that the caller gets if they give no earlier routing.
@@ -170,11 +170,17 @@ fn Join.plan_at_threshold(self, total: Count, heavy_threshold: Int?, record_limi
 
 // Returns the plan that has the earlier routing in place of the fresh plan's, or none if that
 // routing can't be kept.
-fn Join.kept_plan(self, earlier: Routing, fresh: Plan, record_limit: Int?) -> Plan? {
+fn Join.kept_plan(
+  self,
+  earlier: Routing,
+  fresh: Plan,
+  given_threshold: Int?,
+  record_limit: Int?,
+) -> Plan? {
   proved require fresh.routing.workers == @workers and fresh.routing.seed == @seed
 
   claim (result is not none)
-    == should_keep(earlier, fresh, @counts, @copy_cost, record_limit, @senders)
+    == should_keep(earlier, fresh, @counts, @copy_cost, given_threshold, record_limit, @senders)
   claim if result is some(kept) {
     kept.forecast.peak_load() * 100 <= fresh.forecast.peak_load() * 103
   }

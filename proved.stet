@@ -8,7 +8,7 @@ import ./forecast {
   Assignment, KeyCount, arrivals, routed_copies, load_if_hashed, no_grids_is_hashing, pairs_of,
   routed_load,
 }
-import ./keeping { is_reusable, should_keep }
+import ./keeping { is_kept_threshold, is_reusable, should_keep }
 import ./need { no_grids_needs_hashed_records, records_if_hashed, spare_for, worker_need }
 import ./planner { Plan, PlanError, is_lowered_for_floods }
 import ./receiver { Receiver }
@@ -536,7 +536,10 @@ pub fn plan_fresh_and_again(settings: Settings, limit: Int?, earlier: Routing) -
       and result.1 is :planned(again)
       and if again.kept_earlier_routing {
         identical(again.routing, earlier)
-          and again.heavy_threshold == fresh.heavy_threshold
+          and is_kept_threshold(
+            again.heavy_threshold, fresh.heavy_threshold, earlier, settings.counts,
+            settings.copy_cost,
+          )
           and again.peak_load_if_hashed == fresh.peak_load_if_hashed
       } else {
         identical(again, fresh)
@@ -550,8 +553,10 @@ pub fn plan_fresh_and_again(settings: Settings, limit: Int?, earlier: Routing) -
   }
 
   claim if result.0 is :planned(fresh) and result.1 is :planned(again) {
-    again.kept_earlier_routing
-      == should_keep(earlier, fresh, settings.counts, settings.copy_cost, limit, settings.senders)
+    again.kept_earlier_routing == should_keep(
+      earlier, fresh, settings.counts, settings.copy_cost, settings.heavy_threshold, limit,
+      settings.senders,
+    )
   }
 
   (settings.reply(limit, none), settings.reply(limit, earlier))

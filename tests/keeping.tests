@@ -1,7 +1,9 @@
 // Compares the choice between the earlier routing and the fresh plan with a slow model.
 
 import json
-import skewjoin { Assignment, Count, Counts, Forecast, Plan, PlanError, Routing, Side, Tally, plan }
+import skewjoin {
+  Assignment, Count, Counts, Forecast, Grid, Plan, PlanError, Routing, Side, Tally, plan,
+}
 import ../helpers { KeyNumber, Workers, counts_that_fit, least_limit, numbered_counts }
 
 type Senders = Int where 1 <= it <= 6
@@ -47,12 +49,17 @@ fn need_of(routing: Routing, forecast: Forecast, senders: Int) -> Int {
   needs.max() else 0
 }
 
+fn copied_keys(routing: Routing) -> List<List<u8>> {
+  routing.grids.keys().filter(key => Side.all.any(side => routing.route(side, key, 0).size > 1))
+}
+
+fn whole_load(records: Tally, copy_cost: Int) -> Int {
+  records.left * records.right + (records.left + records.right) * (1 + copy_cost)
+}
+
 fn copies_light_key(routing: Routing, counts: Counts, copy_cost: Int, threshold: Int) -> Bool {
-  routing.grids.any((key, _) => {
-    Tally { left, right } = counts.of(key)
-    is_light = left * right + (left + right) * (1 + copy_cost) < threshold
-    is_copied = Side.all.any(side => routing.route(side, key, 0).size > 1)
-    is_copied and (is_light or not counts.tallies.has(key))
+  copied_keys(routing).any(key => {
+    not counts.tallies.has(key) or whole_load(counts.of(key), copy_cost) < threshold
   })
 }
 
@@ -66,6 +73,7 @@ fn expected_plan(
   fresh: Plan,
   counts: Counts,
   copy_cost: Int,
+  given: Int?,
   limit: Int?,
   senders: Int,
 ) -> Plan {
@@ -74,8 +82,16 @@ fn expected_plan(
   room = limit else Int.max_value()
   if forecast.peak_load() * 100 > fresh.forecast.peak_load() * 103 or need > room { return fresh }
 
+  var heavy_threshold = fresh.heavy_threshold
+  for key in copied_keys(earlier) {
+    load = whole_load(counts.of(key), copy_cost)
+    if given is none and load * 100 >= fresh.heavy_threshold * 90 {
+      heavy_threshold = min(heavy_threshold, load)
+    }
+  }
+
   // Rule 2 of NOTES.md.
-  if copies_light_key(earlier, counts, copy_cost, fresh.heavy_threshold) { return fresh }
+  if copies_light_key(earlier, counts, copy_cost, heavy_threshold) { return fresh }
 
   // Rule 4.
   hashing = without_grids(earlier)
@@ -84,7 +100,7 @@ fn expected_plan(
     return fresh
   }
 
-  Plan { ..fresh, routing: earlier, forecast, need, kept_earlier_routing: true }
+  Plan { ..fresh, routing: earlier, forecast, heavy_threshold, need, kept_earlier_routing: true }
 }
 
 // The model's plan for when no fresh one fits, whatever its own need.
@@ -133,7 +149,7 @@ fn expect_as_model(earlier: Routing, counts: Counts, copy_cost: Int, given: Int?
 
     fresh = plan(counts, workers, copy_cost, given, seed, limit, senders)
     made = plan(counts, workers, copy_cost, given, seed, limit, senders, earlier)
-    expect made == expected_plan(earlier, fresh, counts, copy_cost, limit, senders)
+    expect made == expected_plan(earlier, fresh, counts, copy_cost, given, limit, senders)
     expect not made.kept_earlier_routing or json.encode(made.routing) == json.encode(earlier)
   }
 }
@@ -172,6 +188,27 @@ test "so is the tightest of several routings for nearby counts, which may beat a
 
   tightest = try routings.min_by(routing => need_of(routing, measure(routing, counts, 0), senders))
   expect_as_model(tightest, counts, copy_cost, threshold.map(load => Int(load)), senders)
+}
+
+type Offset = Int where 0 <= it <= 30
+
+test "so is an even routing whose cut keys are on either side of the default threshold" (
+  offsets: List<Offset>,
+  scale: u8,
+  is_given: Bool,
+  senders: Senders,
+) {
+  // With 2 workers and free copies, the default threshold is 1/128 of the records.
+  threshold = Int(scale) + 1
+  sizes = offsets.first_items(3).map(offset => threshold * (80 + offset) / 100)
+  var counts = Counts.new(), grids = Map<List<u8>, Grid>()
+  for number, records in sizes + [128 * threshold - sizes.sum()] {
+    counts.add(:left, "k{number}", records)
+    grids["k{number}"] = try Grid.of([[0], [1]])
+  }
+
+  given: Int? = if is_given { threshold } else { none }
+  expect_as_model(try Routing.of(2, 0, grids), counts, 0, given, senders)
 }
 
 test "any plan's routing is kept if nothing has changed, and is safe to give for any other counts" (

@@ -1,9 +1,7 @@
 # Notes
 
 ## Open questions about the spec
-The ticket for the earlier routing gives three conditions for keeping it. A routing can meet them and still break rule 2 or rule 4, which the ticket doesn't name, so for now those rules win and the caller gets the fresh plan.
-- Should a routing be kept if it cuts a key that's now below the threshold, or missing from the counts? Today it isn't, so one cut key that goes quiet can move all the others.
-- Should a routing be kept if it's within 3% of the fresh plan, but busier than plain hashing? Today it isn't, unless hashing doesn't fit the limit.
+None.
 
 ## Rules that must always hold
 1. Every left record meets every right record with the same key at exactly one worker, even if the key is missing from the counts or they're wrong.
@@ -18,12 +16,12 @@ The ticket for the earlier routing gives three conditions for keeping it. A rout
 10. With or without an earlier routing, a limit is too low exactly when it's below the least limit, which depends on the counts and the other settings, and not on the limit that was tried. The least limit is never above the need of the fresh plan without a limit, or of plain hashing.
 11. If the fresh plan without a limit fits, it's also the fresh plan with that limit, with the same threshold. Without a limit, the number of senders changes only the need.
 12. The caller gets either the earlier routing unchanged or exactly the fresh plan, and is told which. The fresh plan is the one that they'd get with no earlier routing. Giving one never raises the least limit, and changes no refusal but that of a limit that's too low.
-13. An earlier routing never raises the peak more than 3% above the fresh plan's, if there is one. Rules 1 to 9 hold for a kept plan too, on the new counts.
+13. An earlier routing never raises the peak more than 3% above the fresh plan's, if there is one. Rules 1 to 9 hold for a kept plan too, on the new counts, though in rule 8 it's the fresh plan's threshold that says which keys are heavy.
 14. A worker that's been given two different summaries from one sender never gives an unmatched report, and a true repeat does no harm.
 
 ## Other rules
-- An earlier routing is kept if it has the workers and the seed that are asked for, its peak on the new counts is at most 3% above the fresh plan's, and its need is within any limit. A kept plan has the fresh plan's threshold and peak if hashed.
-- But it isn't kept if that would break rule 2 or rule 4, or if its copies or its need wouldn't fit in an Int. A grid of one tile copies nothing, so a light or missing key may keep one.
+- An earlier routing is kept if it has the workers and the seed that are asked for, its peak on the new counts is at most 3% above the fresh plan's, and its need is within any limit. A kept plan has the fresh plan's peak if hashed, and the lower of that plan's threshold and the load of the lightest key that it cuts.
+- But it isn't kept if it cuts a key that's missing, or is below the caller's threshold, or with none given, below 90% of the fresh plan's. Nor is it if that would break rule 4, or if its copies or its need wouldn't fit in an Int. A grid of one tile copies nothing, so a light or missing key may keep one.
 - If the limit is too low for any fresh plan, the routing's peak doesn't matter, and the plan's threshold is the caller's, or else 1. So a cut key that's counted, but has no records, stops it unless the caller gives a threshold of 0.
 - The lines below on how keys are cut and placed, and on the plan without a limit, are about fresh plans. A kept routing may have more rows or columns than a key now has records, no grid for a key that's now heavy, or grids where hashing would do as well.
 - The cost of copying is a whole number of pairs, charged to a worker for each record that's sent to it.

@@ -57,8 +57,8 @@ if not next.kept_earlier_routing { Log.line("keys may have moved") }
 ```
 
 The *fresh plan* is the one that you'd get without that setting. What's said above about how keys are cut, and about the plan without a limit, is about fresh plans.
-- **The routing is kept** if it has the workers and the seed that you ask for, its peak load on the new counts is at most 3% above the fresh plan's, and its need is within any limit. Your plan then has that routing unchanged, its forecast and need for the new counts, and the fresh plan's threshold and `peak_load_if_hashed`.
-- **But it's never kept at the cost of another promise.** It mustn't cut a key that's now below the threshold or missing from the counts, though such a key may keep a grid of one tile. It mustn't be busier than plain hashing, unless hashing doesn't fit your limit. And its copies and its need have to fit in an Int.
+- **The routing is kept** if it has the workers and the seed that you ask for, its peak load on the new counts is at most 3% above the fresh plan's, and its need is within any limit. Your plan then has that routing unchanged, its forecast and need for the new counts, and the fresh plan's `peak_load_if_hashed`. Its threshold is the lower of the fresh plan's and the load of the lightest key that it cuts.
+- **But it's never kept at the cost of another promise.** It mustn't cut a key that's missing from the counts, or is now below your threshold, or if you give none, below 90% of the fresh plan's. Such a key may keep a grid of one tile. The routing mustn't be busier than plain hashing, unless hashing doesn't fit your limit. And its copies and its need have to fit in an Int.
 - **Otherwise you get the fresh plan,** which is no error. `kept_earlier_routing` says which you got, and is false if you gave none.
 - **If your limit is too low for any fresh plan,** the routing is kept if it fits, whatever its peak. The plan's threshold is then yours, or else 1. The routing must still have your workers and seed, cut no key that's missing or below that threshold, and have figures that fit in an Int. If only its need stops it, the least limit is the lower of that need and the fresh plan's least limit. No other refusal changes.
 
@@ -79,7 +79,7 @@ They also stop at the network. It's up to you to deliver every record once, and 
 
 **Routing**
 - Any left record and right record with the same key have exactly one worker in common, whatever the counts were. Each record goes to at least one worker, only to workers that exist, and to none twice. That holds for every Routing, since each is checked as it's planned or read, and for every Router that uses it.
-- A key that's below the plan's threshold, or missing from the counts, is never copied. Without a limit, the default threshold is 1/64 of an even share, rounded up, and at least 1.
+- A key that's below the plan's threshold, or missing from the counts, is never copied. Without a limit, a fresh plan's default threshold is 1/64 of an even share, rounded up, and at least 1.
 - A key that has no grid goes to the XXH64 hash of the whole key, with the caller's seed, modulo the number of workers.
 - Apart from a limit that's too low, planning is refused exactly when the workers or the senders are outside 1 to 1,000,000, a setting is negative, or the join's total load doesn't fit in an Int.
 - If several of those are wrong, too many workers is reported first. A negative limit and then a bad number of senders are reported last.

@@ -35,6 +35,7 @@ pub spec fn should_keep(
   limit: Int?,
   senders: Int,
 ) -> Bool {
+  opaque
   keys = counts.tallies.entry_list()
   (workers, seed) = (fresh.routing.workers, fresh.routing.seed)
 

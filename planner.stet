@@ -6,10 +6,10 @@ import ./counts { Count, Counts, Tally }
 import ./fitting
 import ./forecast { Forecast, copies_fit, is_hashed_peak, no_grids_is_hashing, predict }
 import ./grid { Grid }
-import ./keeping { is_reusable, should_keep }
+import ./keeping { is_kept_threshold, is_reusable, should_keep }
 import ./need {
   SenderCount, Usage, is_hashed_need, is_largest_need, largest_need, max_senders,
-  no_grids_needs_hashed_records,
+  no_grids_needs_hashed_records, records_if_hashed,
 }
 import ./packing { Packer, Packing }
 import ./routing { Routing, WorkerCount, hashed_worker }
@@ -28,6 +28,10 @@ const max_workers = 1_000_000
 
 // An earlier routing is kept while its peak load is at most this many percent of the fresh plan's.
 const max_kept_peak_percent = 103
+
+// The default threshold moves with the other keys' counts, so a key that an earlier routing cuts
+// may fall short of it by one part in this many.
+const threshold_slack_parts = 10
 
 pub data Plan {
   routing: Routing,
@@ -87,11 +91,15 @@ type Join {
 // Whether the plan is a fresh one for this join and threshold, gives grids only to heavy keys, and
 // has true figures.
 spec fn Join.is_right(self, made: Plan, threshold: Int) -> Bool {
-  keys = @counts.tallies.entry_list()
   not made.kept_earlier_routing
     and made.heavy_threshold == threshold
     and @can_use(made.routing, threshold)
-    and made.forecast.is_right(made.routing, keys, @copy_cost)
+    and @has_true_figures(made)
+}
+
+spec fn Join.has_true_figures(self, made: Plan) -> Bool {
+  keys = @counts.tallies.entry_list()
+  made.forecast.is_right(made.routing, keys, @copy_cost)
     and is_largest_need(made.need, made.routing, keys, @senders)
     and is_hashed_peak(made.peak_load_if_hashed, keys, @workers, @seed, @copy_cost)
 }
@@ -106,6 +114,24 @@ spec fn Join.is_hashing(self, made: Plan) -> Bool {
   @is_right(made, made.heavy_threshold)
     and made.forecast.peak_load() == made.peak_load_if_hashed
     and is_hashed_need(made.need, @counts.tallies.entry_list(), @workers, @seed)
+}
+
+// What holds of every plan that a caller gets, whether it's fresh or kept.
+spec fn Join.keeps_promises(self, made: Plan, limit: Int?) -> Bool {
+  opaque
+  keys = @counts.tallies.entry_list()
+  hashing_fits = every worker in 0..@workers {
+    limit is none or records_if_hashed(keys, @workers, @seed, worker) <= (limit else 0)
+  }
+
+  made.routing.workers == @workers
+    and made.routing.seed == @seed
+    and @has_true_figures(made)
+    and made.need <= (limit else made.need)
+    and (made.forecast.peak_load() <= made.peak_load_if_hashed or not hashing_fits)
+    and every key: List<u8> {
+      if made.routing.is_cut(key) { is_heavy(@counts, key, made.heavy_threshold, @copy_cost) }
+    }
 }
 
 pub fn plan(
@@ -141,6 +167,10 @@ pub fn plan(
 // Returns the plan that the caller gets if they give no earlier routing.
 fn Join.fresh_plan(self, total: Count, heavy_threshold: Int?, record_limit: Int?) -> Plan
     fails PlanError {
+  claim if succeeds {
+    @keeps_promises(result, record_limit) and not result.kept_earlier_routing
+  }
+
   @plan_at_threshold(total, heavy_threshold, record_limit) catch :limit_too_low(least) {
     if heavy_threshold is not none { fail :limit_too_low(least) }
 
@@ -154,6 +184,16 @@ fn Join.fresh_plan(self, total: Count, heavy_threshold: Int?, record_limit: Int?
 // Plans with this threshold, or if there's none, with the default, which a limit may lower.
 fn Join.plan_at_threshold(self, total: Count, heavy_threshold: Int?, record_limit: Int?) -> Plan
     fails PlanError {
+  claim if succeeds {
+    @keeps_promises(result, record_limit) and not result.kept_earlier_routing
+  }
+
+  claim if fails :limit_too_low(least) {
+    any worker in 0..@workers {
+      least <= records_if_hashed(@counts.tallies.entry_list(), @workers, @seed, worker)
+    }
+  }
+
   threshold = heavy_threshold else heavy_part(total, @workers)
   unlimited = @unlimited_plan(threshold)
   limit = record_limit else return unlimited
@@ -177,7 +217,7 @@ fn Join.kept_plan(
   given_threshold: Int?,
   record_limit: Int?,
 ) -> Plan? {
-  proved require fresh.routing.workers == @workers and fresh.routing.seed == @seed
+  proved require @keeps_promises(fresh, record_limit) and fresh.heavy_threshold >= 0
 
   claim (result is not none)
     == should_keep(earlier, fresh, @counts, @copy_cost, given_threshold, record_limit, @senders)
@@ -185,7 +225,19 @@ fn Join.kept_plan(
     kept.forecast.peak_load() * 100 <= fresh.forecast.peak_load() * 103
   }
 
-  if not @can_reuse(earlier, fresh.heavy_threshold) { return none }
+  claim if result is some(kept) {
+    @keeps_promises(kept, record_limit)
+      and kept.kept_earlier_routing
+      and identical(kept.routing, earlier)
+      and kept.peak_load_if_hashed == fresh.peak_load_if_hashed
+      and is_kept_threshold(
+        kept.heavy_threshold, fresh.heavy_threshold, earlier, @counts, @copy_cost,
+      )
+  }
+
+  slack = fresh.heavy_threshold / threshold_slack_parts
+  least_cut_load = given_threshold else (fresh.heavy_threshold - slack)
+  if not @can_reuse(earlier, least_cut_load) { return none }
 
   forecast = predict(earlier, @counts, @copy_cost)
   peak = forecast.peak_load()
@@ -200,7 +252,20 @@ fn Join.kept_plan(
     if @hashed_plan(fresh.heavy_threshold).need <= limit { return none }
   }
 
-  Plan { ..fresh, routing: earlier, forecast, need, kept_earlier_routing: true }
+  heavy_threshold = @threshold_for_cuts(earlier, fresh.heavy_threshold)
+  Plan { ..fresh, routing: earlier, forecast, heavy_threshold, need, kept_earlier_routing: true }
+}
+
+// Returns the highest threshold, up to `threshold`, at which each key that's cut is heavy.
+fn Join.threshold_for_cuts(self, routing: Routing, threshold: Int) -> Int {
+  claim is_kept_threshold(result, threshold, routing, @counts, @copy_cost)
+
+  var lowered = threshold
+  for key, grid in routing.grids {
+    if grid.is_cut() { lowered = min(lowered, load(@counts.of(key), @copy_cost)) }
+  }
+
+  lowered
 }
 
 // Returns the plan that keeps the earlier routing, whatever its peak, for a limit that's below the
@@ -212,6 +277,12 @@ fn Join.last_resort(
   record_limit: Int?,
   fresh_least: Int,
 ) -> Plan fails PlanError {
+  proved require record_limit is some(limit) and any worker in 0..@workers {
+    records_if_hashed(@counts.tallies.entry_list(), @workers, @seed, worker) > limit
+  }
+
+  claim if succeeds { @keeps_promises(result, record_limit) }
+
   if not @can_reuse(earlier, threshold) { fail :limit_too_low(fresh_least) }
 
   forecast = predict(earlier, @counts, @copy_cost)

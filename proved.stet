@@ -475,26 +475,30 @@ pub fn try_two_limits(
 pub fn plan_without_and_with(settings: Settings, limit: Int) -> (Answer, Answer) {
   spec tallies = settings.counts.tallies
 
-  claim if succeeds and result.0 is :planned(unlimited) {
-    match result.1 {
-      :planned(limited) => if unlimited.need <= limit {
-        identical(limited, unlimited)
-      } else {
-        settings.heavy_threshold is not none
-          or is_lowered_for_floods(
-            limited.heavy_threshold,
-            unlimited.heavy_threshold,
-            tallies.values(),
-            settings.workers,
-            settings.copy_cost,
-          )
-          or (limited.heavy_threshold == 1 and any worker in 0..settings.workers {
-            limit < records_if_hashed(tallies.entry_list(), settings.workers, settings.seed, worker)
-          })
-      }
-      :too_low(least) => least <= unlimited.need and any worker in 0..settings.workers {
-        least <= records_if_hashed(tallies.entry_list(), settings.workers, settings.seed, worker)
-      }
+  claim if succeeds and result.0 is :planned(unlimited) and unlimited.need <= limit {
+    result.1 is :planned(limited) and identical(limited, unlimited)
+  }
+
+  claim if succeeds
+      and result.0 is :planned(unlimited)
+      and result.1 is :planned(limited)
+      and unlimited.need > limit
+      and settings.heavy_threshold is none {
+    is_lowered_for_floods(
+      limited.heavy_threshold,
+      unlimited.heavy_threshold,
+      tallies.values(),
+      settings.workers,
+      settings.copy_cost,
+    )
+      or (limited.heavy_threshold == 1 and any worker in 0..settings.workers {
+        limit < records_if_hashed(tallies.entry_list(), settings.workers, settings.seed, worker)
+      })
+  }
+
+  claim if succeeds and result.0 is :planned(unlimited) and result.1 is :too_low(least) {
+    least <= unlimited.need and any worker in 0..settings.workers {
+      least <= records_if_hashed(tallies.entry_list(), settings.workers, settings.seed, worker)
     }
   }
 

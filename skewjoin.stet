@@ -52,6 +52,8 @@ pub type ConflictingSummaries = receiver.ConflictingSummaries
 // has a peak load at most 3% above that of the fresh plan, which is the one made without it.
 // Otherwise the result is the fresh plan, as it is if the routing would copy a key that's now light
 // or uncounted, or be busier than plain hashing where that fits. `kept_earlier_routing` says which.
+// With no threshold given, a cut key only needs 90% of the fresh plan's, and the kept plan's
+// threshold is lowered to that key's load.
 //
 // If the limit is too low for any fresh plan, the routing is kept whatever its peak, with the given
 // threshold or else 1. If only its need stops that, the least limit is no more than that need.
@@ -85,8 +87,11 @@ pub fn plan(
   claim if succeeds and heavy_threshold is some(given) { result.heavy_threshold == given }
 
   // The default is the least load, above 0, that's 1/64 of an even share or more. proved.stet says
-  // what a limit does to it.
-  claim if succeeds and heavy_threshold is none and record_limit is none {
+  // what a limit or a kept routing does to it.
+  claim if succeeds
+      and heavy_threshold is none
+      and record_limit is none
+      and not result.kept_earlier_routing {
     result.heavy_threshold * 64 * workers >= max(total, 1)
       and (result.heavy_threshold - 1) * 64 * workers < max(total, 1)
   }

@@ -1,7 +1,7 @@
 # Notes
 
 ## Open questions about the spec
-None.
+- Should rule 8 cover keys that are only heavy because a kept routing lowered the threshold? Take 64,001 keys of 1,000 by 1,000, 1,000 workers, cost 1, and an earlier routing that cuts only "k0", in two. It's kept, and every key then reaches the plan's threshold, though the peak is 39% above the plain plan's, as the fresh plan's is. The ticket says to keep such a routing, so for now rule 8 goes by the fresh plan's threshold.
 
 ## Rules that must always hold
 1. Every left record meets every right record with the same key at exactly one worker, even if the key is missing from the counts or they're wrong.

@@ -93,7 +93,7 @@ They also stop at the network. It's up to you to deliver every record once, and 
 
 **An earlier routing**
 - A plan either has that routing unchanged, or is exactly the fresh plan. `kept_earlier_routing` says which, and is false if you gave none.
-- It's kept exactly when "Planning the same join again" says so, with the threshold that it gives. Being within 3% and within your limit isn't always enough, since that section has exceptions.
+- It's kept exactly when "Planning the same join again" says so, and then has the threshold that's described there. Being within 3% and within your limit isn't always enough, since that section has exceptions.
 - If there's a fresh plan, it never raises the forecast's peak by more than 3%.
 - It never causes a refusal, or raises the least limit. It only prevents the refusal of a limit that's too low, and lowers the least limit exactly as that section says.
 - What's proved here about routing, the need and the forecast holds for a kept plan too, on the new counts. So its need is within your limit.
@@ -111,7 +111,7 @@ They also stop at the network. It's up to you to deliver every record once, and 
 
 ## What's only tested
 - Balance, including that a heavy key is cut at all. The search is greedy, and needn't find the best plan. On the small joins tried, it's within a quarter of an exhaustive search, and on Zipf-distributed keys within 5% of an even share, with several seeds. Other joins can be further off. If every key is just under the default threshold, hashing can put the busiest of 1,000 workers 40% over an even share. Where the search stops, and how few copies a grid makes, are only tested too.
-- That when all keys are heavy and alike, the peak is at most 5% above the plain plan's, which NOTES.md describes. It's compared with a slow model on generated joins of up to 200 keys and 60 workers, and so are keys that are only nearly alike and have light ones beside them. For alike keys, the fresh peak is also tested to be low enough that a kept routing's extra 3% stays within the 5%.
+- That when all keys are heavy and alike, the peak is at most 5% above the plain plan's, which NOTES.md describes. It's compared with a slow model on generated joins of up to 200 keys and 60 workers, and so are keys that are only nearly alike and have light ones beside them. Heavy here means by the fresh plan's threshold. For alike keys, the fresh peak is also tested to be low enough that a kept routing's extra 3% stays within the 5%.
 - How low the least limit is, and the peak within a limit. The search is greedy. On nine in ten of the small joins tried, both are within 5% of an exhaustive search, but the worst can be far off. On one small join, raising the limit by under 1% more than tripled the peak (REVIEWS.md). With alike heavy keys, one sender and a limit 5% or more above the plain plan's need, the peak is compared with the plain plan's as above.
 - That a threshold of 1 is only used if the limit is too low for the lowered default, and that the plan or the least limit is then the one described above.
 - That without a limit, the number of senders changes only the need.
@@ -123,6 +123,6 @@ They also stop at the network. It's up to you to deliver every record once, and 
 
 Whole joins are also compared with a nested loop, with right, wrong and missing counts, and with several senders taking turns.
 
-test/large.stet plans a million keys for a thousand workers in about 0.1 s, and routes about 17 million records a second. With a limit, such joins took 0.1 to 2.5 s, and test/large_limit.stet is one of the slowest. A limit starts from the plan without one, which can itself take 10 s if you give a threshold that makes all million keys heavy. For a million workers, the joins tried took up to a minute and a half with a limit.
+test/large.stet plans a million keys for a thousand workers in about 0.1 s, and routes about 17 million records a second. With a limit, such joins took 0.1 to 2.5 s, and test/large_limit.stet is one of the slowest. A limit that's too low for the default threshold took 4.5 to 6.5 s, whether it was then planned or refused. A limit starts from the plan without one, which can itself take 10 s if you give a threshold that makes all million keys heavy. For a million workers, the joins tried took up to a minute and a half with a limit.
 
 With an earlier routing, a million keys for a thousand workers took 1 to 1.9 times as long as without, and test/large_earlier.stet times one such join. The exception is a routing with far more grids than the fresh plan. One with a million, from a threshold of 0, took 0.2 to 0.4 s with the default threshold, where the fresh plan took 0.05 to 0.1 s.

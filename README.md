@@ -112,7 +112,7 @@ They also stop at the network. It's up to you to deliver every record once, and 
 ## What's only tested
 - Balance, including that a heavy key is cut at all. The search is greedy, and needn't find the best plan. On the small joins tried, it's within a quarter of an exhaustive search, and on Zipf-distributed keys within 5% of an even share, with several seeds. Other joins can be further off. If every key is just under the default threshold, hashing can put the busiest of 1,000 workers 40% over an even share. Where the search stops, and how few copies a grid makes, are only tested too.
 - That when all keys are heavy and alike, the peak is at most 5% above the plain plan's, which NOTES.md describes. It's compared with a slow model on generated joins of up to 200 keys and 60 workers, and so are keys that are only nearly alike and have light ones beside them. Heavy here means by the fresh plan's threshold. For alike keys, the fresh peak is also tested to be low enough that a kept routing's extra 3% stays within the 5%.
-- How low the least limit is, and the peak within a limit. The search is greedy. On nine in ten of the small joins tried, both are within 5% of an exhaustive search, but the worst can be far off. On one small join, raising the limit by under 1% more than tripled the peak (REVIEWS.md). With alike heavy keys, one sender and a limit 5% or more above the plain plan's need, the peak is compared with the plain plan's as above.
+- How low the least limit is, and the peak within a limit. The search is greedy. On nine in ten of the small joins tried, both are within 5% of an exhaustive search, but the worst can be far off. On one small join, raising the limit by under 1% more than tripled the peak. With alike heavy keys, one sender and a limit 5% or more above the plain plan's need, the peak is compared with the plain plan's as above.
 - That a threshold of 1 is only used if the limit is too low for the lowered default, and that the plan or the least limit is then the one described above.
 - That without a limit, the number of senders changes only the need.
 - That sharing out leftover keys never raises the forecast's peak. The planner checks its own figures for that on every call, and tests compare them with the tiles that it placed, and with peaks recorded from the version before.

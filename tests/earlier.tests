@@ -1,7 +1,7 @@
 // An earlier routing is kept while it's nearly as good as the fresh plan, or no fresh plan fits.
 
 import json
-import skewjoin { Counts, Grid, PlanError, Routing, Side, plan }
+import skewjoin { Counts, Grid, PlanError, Routing, Side, Tally, plan }
 import ../helpers { alike_counts, counts_of, least_limit, zipf_counts }
 
 fn square_counts() -> Counts { counts_of([("home", 1000, 1000)]) }
@@ -274,4 +274,49 @@ test "a cut key may have exactly 90% of the default threshold, and no less" {
 
   missing = counts_of([("a", 12_800, 0)])
   expect plan(missing, 2, 0, earlier_routing: earlier) == plan(missing, 2, 0)
+}
+
+test "keys that are only heavy by a kept plan's threshold stay hashed" {
+  earlier = routing_of(1000, [("k0", [[0], [1]])])
+  kept = plan(alike_counts(64_001, 1000, 1000), 1000, 1, earlier_routing: earlier)
+  expect kept.kept_earlier_routing and kept.heavy_threshold == 1_004_000
+  expect kept.forecast.peak_load() == 89_356_000 and kept.need == 178_000
+  expect kept.forecast.copies == Tally { right: 1000 }
+}
+
+test "a routing that cuts no key is kept with the fresh plan's threshold" {
+  counts = alike_counts(129, 0, 1)
+  earlier = plan(counts, 2, 0, record_limit: 65).routing
+  kept = plan(counts, 2, 0, earlier_routing: earlier)
+  expect kept.kept_earlier_routing and kept.heavy_threshold == 2
+  expect kept.forecast.peak_load() == 65 and kept.peak_load_if_hashed == 70
+}
+
+test "if no fresh plan fits, a key with no records may only stay cut with a threshold of 0" {
+  var counts = tight_counts(2970)
+  counts.add(:left, "gone", 0)
+  grids: List<(Str, List<List<Int>>)> = [
+    ("k0", [[2], [0], [1]]),
+    ("k1", [[3], [4], [5]]),
+    ("k2", [[0, 1, 2]]),
+  ]
+
+  cut = routing_of(6, grids + [("gone", [[0, 1]])])
+  expect plan(counts, 6, 1, record_limit: 1700, earlier_routing: cut) fails :limit_too_low(1833)
+
+  whole = routing_of(6, grids + [("gone", [[0]])])
+  (earlier, given, threshold) = each<(Routing, Int?, Int)>((cut, 0, 0), (whole, none, 1))
+  kept = plan(counts, 6, 1, heavy_threshold: given, record_limit: 1700, earlier_routing: earlier)
+  expect kept.kept_earlier_routing and kept.heavy_threshold == threshold
+  expect kept.need == 1667 and kept.forecast.peak_load() == 670_334
+}
+
+test "a kept routing may have more rows than a key has records" {
+  counts = counts_of([("home", 3, 0)])
+  expect plan(counts, 4, 2).routing.grids["home"].tiles == [[0], [1], [2]]
+
+  kept = plan(counts, 4, 2, earlier_routing: routing_of(4, [("home", [[0], [1], [2], [3]])]))
+  expect kept.kept_earlier_routing
+  expect kept.forecast.workers.map(worker => worker.load) == [3, 3, 3, 0]
+  expect kept.need == 1 and kept.forecast.copies == Tally {}
 }

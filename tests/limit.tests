@@ -234,3 +234,33 @@ test "however many light keys there are, no limit is refused that a threshold of
     expect plan(counts, workers, copy_cost, none, seed, limit, senders).need <= limit
   }
 }
+
+test "a threshold of 1 places light keys whole, where the hash would pile them up" {
+  counts = alike_counts(129, 0, 1)
+  hashed = plan(counts, 2, 0)
+  expect hashed.routing.grids.is_empty() and hashed.heavy_threshold == 2
+  expect hashed.forecast.peak_load() == 70
+  expect plan(counts, 2, 0, record_limit: 64) fails :limit_too_low(65)
+
+  placed = plan(counts, 2, 0, record_limit: 65)
+  expect placed.heavy_threshold == 1 and placed.forecast.peak_load() == 65
+  expect placed.routing.grids.size == 129
+  expect placed.routing.grids.all((_, grid) => grid.rows() == 1 and grid.columns() == 1)
+}
+
+test "near the least limit, the peak can be far higher" {
+  counts = counts_of([
+    ("k0", 9000, 30),
+    ("k1", 90, 8000),
+    ("k2", 800, 600),
+    ("k3", 10, 2),
+    ("k4", 60_000, 8),
+    ("k5", 900, 3),
+  ])
+
+  expect plan(counts, 27, 1, record_limit: 3029) fails :limit_too_low(3030)
+
+  (limit, need, peak) = each((3078, 3077, 144_011), (3200, 3200, 82_125))
+  made = plan(counts, 27, 1, record_limit: limit)
+  expect made.need == need and made.forecast.peak_load() == peak
+}

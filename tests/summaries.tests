@@ -47,6 +47,29 @@ test "with only the new summary, a key that has lost its partner is reported onc
   expect join.lefts == [250, 250, 250, 250] and keys == 1 and records == 1000
 }
 
+test "the first tile's worker lists an unmatched key, and every tile reports its own records" {
+  expect home_routing().grids["home"].tiles == [[0], [1], [2], [3]]
+
+  var join = send_home(home_routing(), Tally { left: 1000 })
+  for worker, edit receiver in join.receivers {
+    receiver.add_summary(join.summary)
+    expect receiver.unmatched_keys(:left).has("home") == (worker == 0)
+    expect receiver.keys_of_unmatched_records(:left).has("home")
+  }
+}
+
+test "an old summary that comes alone is accepted, and hides an unmatched key" {
+  stale = send_home(home_routing(), Tally { left: 1000, right: 1 }).summary
+  var join = send_home(home_routing(), Tally { left: 1000 })
+  for edit receiver in join.receivers {
+    receiver.add_summary(stale)
+    for side in Side.all {
+      expect receiver.unmatched_keys(side).is_empty()
+      expect receiver.keys_of_unmatched_records(side).is_empty()
+    }
+  }
+}
+
 test "with last hour's summary too, every worker refuses the second, and then every report" {
   stale = send_home(home_routing(), Tally { left: 1000, right: 1 }).summary
   var join = send_home(home_routing(), Tally { left: 1000 })

@@ -3,9 +3,9 @@
 import ./counts { Counts }
 import ./forecast { grid_copies, routed_load }
 import ./need { records_if_hashed, worker_need }
-import ./planner { Plan, is_heavy }
+import ./planner { Plan }
 import ./routing { Routing }
-import ./work { exact_load }
+import ./threshold { is_heavy }
 
 // What every kept routing has to meet. That keeps rules 2 and 5 of NOTES.md true.
 pub spec fn is_reusable(
@@ -62,21 +62,4 @@ pub spec fn should_keep(
     and is_nearly_as_good
     and fits
     and (is_no_busier_than_hashing or not hashing_fits)
-}
-
-// Whether `kept` is the lower of the fresh threshold and the load of the lightest key that's cut.
-pub spec fn is_kept_threshold(
-  kept: Int,
-  fresh: Int,
-  earlier: Routing,
-  counts: Counts,
-  copy_cost: Int,
-) -> Bool {
-  kept <= fresh
-    and (every key, _ in earlier.grids {
-      if earlier.is_cut(key) { exact_load(counts.of(key), copy_cost) >= kept }
-    })
-    and (kept == fresh or any key, _ in earlier.grids {
-      earlier.is_cut(key) and exact_load(counts.of(key), copy_cost) == kept
-    })
 }

@@ -2,36 +2,28 @@
 // rest.
 
 import ./balance { balance }
-import ./counts { Count, Counts, Tally }
+import ./counts { Count, Counts }
 import ./fitting
 import ./forecast { Forecast, copies_fit, is_hashed_peak, no_grids_is_hashing, predict }
 import ./grid { Grid }
-import ./keeping { is_kept_threshold, is_reusable, should_keep }
+import ./keeping { is_reusable, should_keep }
 import ./need {
   SenderCount, Usage, is_hashed_need, is_largest_need, largest_need, max_senders,
   no_grids_needs_hashed_records, records_if_hashed,
 }
 import ./packing { Packer, Packing }
 import ./routing { Routing, WorkerCount, hashed_worker }
+import ./threshold {
+  finest_threshold, heavy_part, is_heavy, is_kept_threshold, least_cut_load, lower_for_cuts,
+  lower_for_floods,
+}
 import ./work { CopyCost, checked_load, exact_load, load }
-
-// By default, a key is heavy if this many like it would fill a worker. Hashing evens out keys that
-// are smaller than that. Unless the threshold is lowered, there can be at most this many heavy keys
-// for each worker.
-const heavy_keys_per_worker = 64
-
-// At this threshold, every key that has a record is heavy.
-const finest_threshold = 1
 
 // Planning takes memory for each worker, and running out would stop the caller's whole program.
 const max_workers = 1_000_000
 
 // An earlier routing is kept while its peak load is at most this many percent of the fresh plan's.
 const max_kept_peak_percent = 103
-
-// The default threshold moves with the other keys' counts, so a key that an earlier routing cuts
-// may fall short of it by one part in this many.
-const threshold_slack_parts = 10
 
 pub data Plan {
   routing: Routing,
@@ -201,7 +193,7 @@ fn Join.plan_at_threshold(self, total: Count, heavy_threshold: Int?, record_limi
 
   // The least limit is settled without looking at the limit. A search within a lower one might be
   // lucky, but then the caller couldn't tell which limits will be planned for.
-  lowered = heavy_threshold else @threshold_for_floods(threshold)
+  lowered = heavy_threshold else lower_for_floods(threshold, @counts, @workers, @copy_cost)
   fallbacks = @fallbacks(lowered, unlimited.need)
   if limit < fallbacks.least_limit { fail :limit_too_low(fallbacks.least_limit) }
 
@@ -235,9 +227,8 @@ fn Join.kept_plan(
       )
   }
 
-  slack = fresh.heavy_threshold / threshold_slack_parts
-  least_cut_load = given_threshold else (fresh.heavy_threshold - slack)
-  if not @can_reuse(earlier, least_cut_load) { return none }
+  least_load = given_threshold else least_cut_load(fresh.heavy_threshold)
+  if not @can_reuse(earlier, least_load) { return none }
 
   forecast = predict(earlier, @counts, @copy_cost)
   peak = forecast.peak_load()
@@ -252,20 +243,8 @@ fn Join.kept_plan(
     if @hashed_plan(fresh.heavy_threshold).need <= limit { return none }
   }
 
-  heavy_threshold = @threshold_for_cuts(earlier, fresh.heavy_threshold)
+  heavy_threshold = lower_for_cuts(fresh.heavy_threshold, earlier, @counts, @copy_cost)
   Plan { ..fresh, routing: earlier, forecast, heavy_threshold, need, kept_earlier_routing: true }
-}
-
-// Returns the highest threshold, up to `threshold`, at which each key that's cut is heavy.
-fn Join.threshold_for_cuts(self, routing: Routing, threshold: Int) -> Int {
-  claim is_kept_threshold(result, threshold, routing, @counts, @copy_cost)
-
-  var lowered = threshold
-  for key, grid in routing.grids {
-    if grid.is_cut() { lowered = min(lowered, load(@counts.of(key), @copy_cost)) }
-  }
-
-  lowered
 }
 
 // Returns the plan that keeps the earlier routing, whatever its peak, for a limit that's below the
@@ -422,64 +401,6 @@ fn total_load(counts: Counts, copy_cost: CopyCost) -> Count? {
   }
 
   total
-}
-
-// Returns the least part of a total, of load or of records, that makes a key heavy by default.
-fn heavy_part(total: Count, workers: WorkerCount) -> Int {
-  claim result * heavy_keys_per_worker * workers >= max(total, 1)
-  claim (result - 1) * heavy_keys_per_worker * workers < max(total, 1)
-
-  max(total.ceil_div(workers).ceil_div(heavy_keys_per_worker), 1)
-}
-
-// A flood of records with no partners can be light in load, and still fill a worker. Returns the
-// highest threshold, up to `threshold`, at which each key that has many of the records is heavy.
-fn Join.threshold_for_floods(self, threshold: Int) -> Int {
-  claim is_lowered_for_floods(result, threshold, @counts.tallies.values(), @workers, @copy_cost)
-
-  tallies = @counts.tallies.values()
-  many = heavy_part(tallies.sum(records => records.left + records.right), @workers)
-
-  var lowered = threshold
-  for at, records in tallies {
-    invariant lowered <= threshold
-    invariant every done in tallies[..at] {
-      if done.left + done.right >= many { exact_load(done, @copy_cost) >= lowered }
-    }
-
-    invariant lowered == threshold or any done in tallies[..at] {
-      done.left + done.right >= many and exact_load(done, @copy_cost) == lowered
-    }
-
-    if records.left + records.right >= many { lowered = min(lowered, load(records, @copy_cost)) }
-  }
-
-  lowered
-}
-
-pub spec fn is_lowered_for_floods(
-  lowered: Int,
-  threshold: Int,
-  tallies: [Tally],
-  workers: Int,
-  copy_cost: Int,
-) -> Bool {
-  total = tallies.sum(records => records.left + records.right)
-  lowered <= threshold
-    and (every records in tallies {
-      if is_flood(records, total, workers) { exact_load(records, copy_cost) >= lowered }
-    })
-    and (lowered == threshold or any records in tallies {
-      is_flood(records, total, workers) and exact_load(records, copy_cost) == lowered
-    })
-}
-
-spec fn is_flood(records: Tally, total: Int, workers: Int) -> Bool {
-  records.left + records.right > 0 and (records.left + records.right) * 64 * workers >= total
-}
-
-pub spec fn is_heavy(counts: Counts, key: [u8], threshold: Int, copy_cost: Int) -> Bool {
-  counts.tallies.has(key) and exact_load(counts.of(key), copy_cost) >= threshold
 }
 
 // The heavy keys in order, and what the others put on each worker.

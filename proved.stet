@@ -8,14 +8,15 @@ import ./forecast {
   Assignment, KeyCount, arrivals, routed_copies, load_if_hashed, no_grids_is_hashing, pairs_of,
   routed_load,
 }
-import ./keeping { is_kept_threshold, is_reusable, should_keep }
+import ./keeping { is_reusable, should_keep }
 import ./need { no_grids_needs_hashed_records, records_if_hashed, spare_for, worker_need }
-import ./planner { Plan, PlanError, is_lowered_for_floods }
+import ./planner { Plan, PlanError }
 import ./receiver { Receiver }
 import ./rotation { deliveries_are_even, has_key, period }
 import ./router { Router, Summary, first_turns }
 import ./routing { Routing }
 import ./skewjoin
+import ./threshold { is_kept_threshold, is_lowered_for_floods }
 
 pub data Record { side: Side, key: List<u8> }
 

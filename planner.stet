@@ -4,26 +4,20 @@
 import ./balance { balance }
 import ./counts { Count, Counts }
 import ./fitting
-import ./forecast { Forecast, copies_fit, is_hashed_peak, no_grids_is_hashing, predict }
+import ./forecast { Forecast, is_hashed_peak, no_grids_is_hashing, predict }
 import ./grid { Grid }
-import ./keeping { is_reusable, should_keep }
+import ./keeping { keep_as_last_resort, keep_if_nearly_as_good }
 import ./need {
   SenderCount, Usage, is_hashed_need, is_largest_need, largest_need, max_senders,
   no_grids_needs_hashed_records, records_if_hashed,
 }
 import ./packing { Packer, Packing }
 import ./routing { Routing, WorkerCount, hashed_worker }
-import ./threshold {
-  finest_threshold, heavy_part, is_heavy, is_kept_threshold, least_cut_load, lower_for_cuts,
-  lower_for_floods,
-}
+import ./threshold { finest_threshold, heavy_part, is_heavy, lower_for_floods }
 import ./work { CopyCost, checked_load, exact_load, load }
 
 // Planning takes memory for each worker, and running out would stop the caller's whole program.
 const max_workers = 1_000_000
-
-// An earlier routing is kept while its peak load is at most this many percent of the fresh plan's.
-const max_kept_peak_percent = 103
 
 pub data Plan {
   routing: Routing,
@@ -72,7 +66,7 @@ pub PlanError is Shown {
 }
 
 // The counts, and the settings that all of the plans for them share.
-type Join {
+pub data Join {
   counts: read Counts,
   workers: WorkerCount,
   copy_cost: CopyCost,
@@ -82,34 +76,34 @@ type Join {
 
 // Whether the plan is a fresh one for this join and threshold, gives grids only to heavy keys, and
 // has true figures.
-spec fn Join.is_right(self, made: Plan, threshold: Int) -> Bool {
+pub spec fn Join.is_right(self, made: Plan, threshold: Int) -> Bool {
   not made.kept_earlier_routing
     and made.heavy_threshold == threshold
     and @can_use(made.routing, threshold)
     and @has_true_figures(made)
 }
 
-spec fn Join.has_true_figures(self, made: Plan) -> Bool {
+pub spec fn Join.has_true_figures(self, made: Plan) -> Bool {
   keys = @counts.tallies.entry_list()
   made.forecast.is_right(made.routing, keys, @copy_cost)
     and is_largest_need(made.need, made.routing, keys, @senders)
     and is_hashed_peak(made.peak_load_if_hashed, keys, @workers, @seed, @copy_cost)
 }
 
-spec fn Join.can_use(self, routing: Routing, threshold: Int) -> Bool {
+pub spec fn Join.can_use(self, routing: Routing, threshold: Int) -> Bool {
   routing.workers == @workers
     and routing.seed == @seed
     and every key, _ in routing.grids { is_heavy(@counts, key, threshold, @copy_cost) }
 }
 
-spec fn Join.is_hashing(self, made: Plan) -> Bool {
+pub spec fn Join.is_hashing(self, made: Plan) -> Bool {
   @is_right(made, made.heavy_threshold)
     and made.forecast.peak_load() == made.peak_load_if_hashed
     and is_hashed_need(made.need, @counts.tallies.entry_list(), @workers, @seed)
 }
 
 // What holds of every plan that a caller gets, whether it's fresh or kept.
-spec fn Join.keeps_promises(self, made: Plan, limit: Int?) -> Bool {
+pub spec fn Join.keeps_promises(self, made: Plan, limit: Int?) -> Bool {
   opaque
   keys = @counts.tallies.entry_list()
   hashing_fits = every worker in 0..@workers {
@@ -149,11 +143,12 @@ pub fn plan(
   join = Join { counts, workers, copy_cost, seed, senders }
   fresh = join.fresh_plan(total, heavy_threshold, record_limit) catch :limit_too_low(least) {
     earlier = earlier_routing else fail :limit_too_low(least)
-    return join.last_resort(earlier, heavy_threshold else finest_threshold, record_limit, least)
+    limit = record_limit else panic("only a limit can be too low")
+    return keep_as_last_resort(join, earlier, heavy_threshold, limit, least)
   }
 
   earlier = earlier_routing else return fresh
-  join.kept_plan(earlier, fresh, heavy_threshold, record_limit) else fresh
+  keep_if_nearly_as_good(join, earlier, fresh, heavy_threshold, record_limit) else fresh
 }
 
 // Returns the plan that the caller gets if they give no earlier routing.
@@ -198,101 +193,6 @@ fn Join.plan_at_threshold(self, total: Count, heavy_threshold: Int?, record_limi
   if limit < fallbacks.least_limit { fail :limit_too_low(fallbacks.least_limit) }
 
   @plan_within(limit, fallbacks, unlimited.forecast.peak_load())
-}
-
-// Returns the plan that has the earlier routing in place of the fresh plan's, or none if that
-// routing can't be kept.
-fn Join.kept_plan(
-  self,
-  earlier: Routing,
-  fresh: Plan,
-  given_threshold: Int?,
-  record_limit: Int?,
-) -> Plan? {
-  proved require @keeps_promises(fresh, record_limit) and fresh.heavy_threshold >= 0
-
-  claim (result is not none)
-    == should_keep(earlier, fresh, @counts, @copy_cost, given_threshold, record_limit, @senders)
-  claim if result is some(kept) {
-    kept.forecast.peak_load() * 100 <= fresh.forecast.peak_load() * 103
-  }
-
-  claim if result is some(kept) {
-    @keeps_promises(kept, record_limit)
-      and kept.kept_earlier_routing
-      and identical(kept.routing, earlier)
-      and kept.peak_load_if_hashed == fresh.peak_load_if_hashed
-      and is_kept_threshold(
-        kept.heavy_threshold, fresh.heavy_threshold, earlier, @counts, @copy_cost,
-      )
-  }
-
-  least_load = given_threshold else least_cut_load(fresh.heavy_threshold)
-  if not @can_reuse(earlier, least_load) { return none }
-
-  forecast = predict(earlier, @counts, @copy_cost)
-  peak = forecast.peak_load()
-  if i128(peak) * 100 > i128(fresh.forecast.peak_load()) * max_kept_peak_percent { return none }
-
-  need = try Int.of(largest_need(earlier, @counts, forecast, @senders))
-  if record_limit is some(limit) and need > limit { return none }
-
-  // Only a limit that plain hashing doesn't fit can excuse a higher peak than hashing's.
-  if peak > fresh.peak_load_if_hashed {
-    limit = try record_limit
-    if @hashed_plan(fresh.heavy_threshold).need <= limit { return none }
-  }
-
-  heavy_threshold = lower_for_cuts(fresh.heavy_threshold, earlier, @counts, @copy_cost)
-  Plan { ..fresh, routing: earlier, forecast, heavy_threshold, need, kept_earlier_routing: true }
-}
-
-// Returns the plan that keeps the earlier routing, whatever its peak, for a limit that's below the
-// least that a fresh plan needs.
-fn Join.last_resort(
-  self,
-  earlier: Routing,
-  threshold: Int,
-  record_limit: Int?,
-  fresh_least: Int,
-) -> Plan fails PlanError {
-  proved require record_limit is some(limit) and any worker in 0..@workers {
-    records_if_hashed(@counts.tallies.entry_list(), @workers, @seed, worker) > limit
-  }
-
-  claim if succeeds { @keeps_promises(result, record_limit) }
-
-  if not @can_reuse(earlier, threshold) { fail :limit_too_low(fresh_least) }
-
-  forecast = predict(earlier, @counts, @copy_cost)
-  need = largest_need(earlier, @counts, forecast, @senders)
-  if record_limit is some(limit) and need > limit {
-    fail :limit_too_low(Int(min(need, fresh_least)))
-  }
-
-  hashed = @hashed_plan(threshold)
-  Plan { ..hashed, routing: earlier, forecast, need: Int(need), kept_earlier_routing: true }
-}
-
-fn Join.can_reuse(self, earlier: Routing, threshold: Int) -> Bool {
-  claim result == is_reusable(earlier, @counts, @workers, @copy_cost, threshold, @seed)
-
-  earlier.workers == @workers
-    and earlier.seed == @seed
-    and @cuts_only_heavy_keys(earlier, threshold)
-    and copies_fit(earlier, @counts)
-}
-
-// A key that was cut for other counts may now be light or missing, and then mustn't be copied.
-fn Join.cuts_only_heavy_keys(self, routing: Routing, threshold: Int) -> Bool {
-  claim result == every key, _ in routing.grids {
-    if routing.is_cut(key) { is_heavy(@counts, key, threshold, @copy_cost) }
-  }
-
-  routing.grids.all((key, grid) => {
-    not grid.is_cut()
-      or (@counts.tallies.get(key) is some(records) and load(records, @copy_cost) >= threshold)
-  })
 }
 
 fn Join.unlimited_plan(self, threshold: Int) -> Plan {
@@ -360,7 +260,7 @@ fn Join.plan_within(self, limit: Int, fallbacks: Fallbacks, guess: Int) -> Plan 
 
 fn beats_hashing(made: Plan) -> Bool { made.forecast.peak_load() < made.peak_load_if_hashed }
 
-fn Join.hashed_plan(self, heavy_threshold: Int) -> Plan {
+pub fn Join.hashed_plan(self, heavy_threshold: Int) -> Plan {
   claim @is_hashing(result) and result.heavy_threshold == heavy_threshold
 
   routing = Routing.of(@workers, @seed, Map()) else panic("a routing with no grids is valid")

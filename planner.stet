@@ -1,20 +1,17 @@
 // Makes a plan from the counts: finds the heavy keys, has them cut and placed, and predicts the
 // rest.
 
-import ./balance { balance }
 import ./counts { Count, Counts }
-import ./fitting
 import ./forecast { Forecast, is_hashed_peak, no_grids_is_hashing, predict }
-import ./grid { Grid }
+import ./fresh { plan_with_limit, plan_without_limit }
 import ./keeping { keep_as_last_resort, keep_if_nearly_as_good }
 import ./need {
-  SenderCount, Usage, is_hashed_need, is_largest_need, largest_need, max_senders,
+  SenderCount, is_hashed_need, is_largest_need, largest_need, max_senders,
   no_grids_needs_hashed_records, records_if_hashed,
 }
-import ./packing { Packer, Packing }
-import ./routing { Routing, WorkerCount, hashed_worker }
-import ./threshold { finest_threshold, heavy_part, is_heavy, lower_for_floods }
-import ./work { CopyCost, checked_load, exact_load, load }
+import ./routing { Routing, WorkerCount }
+import ./threshold { is_heavy }
+import ./work { CopyCost, checked_load, exact_load }
 
 // Planning takes memory for each worker, and running out would stop the caller's whole program.
 const max_workers = 1_000_000
@@ -72,6 +69,9 @@ pub data Join {
   copy_cost: CopyCost,
   seed: u64,
   senders: SenderCount,
+
+  // The load of the whole join, with no copies.
+  total_load: Count,
 }
 
 // Whether the plan is a fresh one for this join and threshold, gives grids only to heavy keys, and
@@ -140,125 +140,18 @@ pub fn plan(
   if record_limit is some(limit) and limit < 0 { fail :negative_limit }
   if senders < 1 or senders > max_senders { fail :senders_out_of_range }
 
-  join = Join { counts, workers, copy_cost, seed, senders }
-  fresh = join.fresh_plan(total, heavy_threshold, record_limit) catch :limit_too_low(least) {
-    earlier = earlier_routing else fail :limit_too_low(least)
-    limit = record_limit else panic("only a limit can be too low")
-    return keep_as_last_resort(join, earlier, heavy_threshold, limit, least)
+  join = Join { counts, workers, copy_cost, seed, senders, total_load: total }
+  fresh = match record_limit {
+    none => plan_without_limit(join, heavy_threshold)
+    some(limit) => plan_with_limit(join, heavy_threshold, limit) catch :limit_too_low(least) {
+      earlier = earlier_routing else fail :limit_too_low(least)
+      return keep_as_last_resort(join, earlier, heavy_threshold, limit, least)
+    }
   }
 
   earlier = earlier_routing else return fresh
   keep_if_nearly_as_good(join, earlier, fresh, heavy_threshold, record_limit) else fresh
 }
-
-// Returns the plan that the caller gets if they give no earlier routing.
-fn Join.fresh_plan(self, total: Count, heavy_threshold: Int?, record_limit: Int?) -> Plan
-    fails PlanError {
-  claim if succeeds {
-    @keeps_promises(result, record_limit) and not result.kept_earlier_routing
-  }
-
-  @plan_at_threshold(total, heavy_threshold, record_limit) catch :limit_too_low(least) {
-    if heavy_threshold is not none { fail :limit_too_low(least) }
-
-    // The hash can pile up light keys on one worker. Placing every key avoids that, but is slow.
-    @plan_at_threshold(total, finest_threshold, record_limit) catch :limit_too_low(fine_least) {
-      fail :limit_too_low(min(least, fine_least))
-    }
-  }
-}
-
-// Plans with this threshold, or if there's none, with the default, which a limit may lower.
-fn Join.plan_at_threshold(self, total: Count, heavy_threshold: Int?, record_limit: Int?) -> Plan
-    fails PlanError {
-  claim if succeeds {
-    @keeps_promises(result, record_limit) and not result.kept_earlier_routing
-  }
-
-  claim if fails :limit_too_low(least) {
-    any worker in 0..@workers {
-      least <= records_if_hashed(@counts.tallies.entry_list(), @workers, @seed, worker)
-    }
-  }
-
-  threshold = heavy_threshold else heavy_part(total, @workers)
-  unlimited = @unlimited_plan(threshold)
-  limit = record_limit else return unlimited
-  if unlimited.need <= limit { return unlimited }
-
-  // The least limit is settled without looking at the limit. A search within a lower one might be
-  // lucky, but then the caller couldn't tell which limits will be planned for.
-  lowered = heavy_threshold else lower_for_floods(threshold, @counts, @workers, @copy_cost)
-  fallbacks = @fallbacks(lowered, unlimited.need)
-  if limit < fallbacks.least_limit { fail :limit_too_low(fallbacks.least_limit) }
-
-  @plan_within(limit, fallbacks, unlimited.forecast.peak_load())
-}
-
-fn Join.unlimited_plan(self, threshold: Int) -> Plan {
-  claim @is_right(result, threshold)
-  claim result.forecast.peak_load() <= result.peak_load_if_hashed
-
-  hashed = @hashed_plan(threshold)
-  tiled = @plan_for(@tile_heavy_keys(threshold), hashed)
-
-  // Placing is greedy, so on a small join the hash can be luckier.
-  if beats_hashing(tiled) { tiled } else { hashed }
-}
-
-// What there is to fall back on when the plan without a limit doesn't fit, and to search further
-// with.
-type Fallbacks {
-  hashed: Plan,
-  tightest: Packing?,
-  least_limit: Int,
-  heavy_keys: List<List<u8>>,
-  packer: Packer,
-}
-
-fn Join.fallbacks(self, threshold: Int, unlimited_need: Int) -> Fallbacks {
-  claim @is_hashing(result.hashed) and result.hashed.heavy_threshold == threshold
-  claim every key in result.heavy_keys { is_heavy(@counts, key, threshold, @copy_cost) }
-  claim result.least_limit <= min(unlimited_need, result.hashed.need)
-  claim result.tightest is not none or result.least_limit == min(unlimited_need, result.hashed.need)
-
-  hashed = @hashed_plan(threshold)
-  split = @split_keys(threshold)
-  packer = Packer.new(split.heavy.map(key => @counts.of(key)), split.hashed, @copy_cost, @senders)
-
-  var least_limit = min(unlimited_need, hashed.need)
-  tightest = fitting.tightest(packer, to_beat: least_limit)
-  if tightest is some(packing) { least_limit = min(least_limit, packing.peak().need) }
-
-  Fallbacks { hashed, tightest, least_limit, heavy_keys: split.heavy, packer }
-}
-
-// Returns the plan with the lowest peak that's found within the limit, which is likely to be near
-// `guess`.
-fn Join.plan_within(self, limit: Int, fallbacks: Fallbacks, guess: Int) -> Plan {
-  spec threshold = fallbacks.hashed.heavy_threshold
-
-  proved require @is_hashing(fallbacks.hashed)
-  proved require every key in fallbacks.heavy_keys { is_heavy(@counts, key, threshold, @copy_cost) }
-  proved require fallbacks.tightest is not none or fallbacks.hashed.need <= limit
-
-  claim @is_right(result, threshold) and result.need <= limit
-  claim if fallbacks.hashed.need <= limit {
-    result.forecast.peak_load() <= result.peak_load_if_hashed
-  }
-
-  Fallbacks { hashed, tightest, heavy_keys, packer, .. } = fallbacks
-  var to_beat = tightest.map(packing => packing.peak().load) else Int.max_value()
-  if hashed.need <= limit { to_beat = min(to_beat, hashed.peak_load_if_hashed) }
-
-  best = (fitting.fastest(packer, limit, guess, to_beat) else tightest) else return hashed
-  packed = @plan_for(@routing_for(heavy_keys, best.tiles()), hashed)
-  if packed.need > limit { panic("each tile goes to a worker that has room for it") }
-
-  if hashed.need <= limit and not beats_hashing(packed) { hashed } else { packed }
-}
-
-fn beats_hashing(made: Plan) -> Bool { made.forecast.peak_load() < made.peak_load_if_hashed }
 
 pub fn Join.hashed_plan(self, heavy_threshold: Int) -> Plan {
   claim @is_hashing(result) and result.heavy_threshold == heavy_threshold
@@ -274,7 +167,7 @@ pub fn Join.hashed_plan(self, heavy_threshold: Int) -> Plan {
 }
 
 // Returns the plan that has this routing in place of the hashed plan's.
-fn Join.plan_for(self, take routing: Routing, hashed: Plan) -> Plan {
+pub fn Join.plan_for(self, take routing: Routing, hashed: Plan) -> Plan {
   proved require @is_right(hashed, hashed.heavy_threshold)
     and @can_use(routing, hashed.heavy_threshold)
 
@@ -286,7 +179,7 @@ fn Join.plan_for(self, take routing: Routing, hashed: Plan) -> Plan {
   Plan { ..hashed, routing, forecast, need }
 }
 
-fn total_load(counts: Counts, copy_cost: CopyCost) -> Count? {
+pub fn total_load(counts: Counts, copy_cost: CopyCost) -> Count? {
   spec exact = counts.tallies.values().sum(records => exact_load(records, copy_cost))
 
   claim (result is none) == (exact > Int.max_value())
@@ -301,47 +194,4 @@ fn total_load(counts: Counts, copy_cost: CopyCost) -> Count? {
   }
 
   total
-}
-
-// The heavy keys in order, and what the others put on each worker.
-type Split { heavy: List<List<u8>>, hashed: List<Usage> }
-
-fn Join.split_keys(self, threshold: Int) -> Split {
-  claim every key in result.heavy { is_heavy(@counts, key, threshold, @copy_cost) }
-
-  var heavy = List<List<u8>>(), hashed = List.filled(@workers, Usage {})
-  for key, records in @counts.tallies {
-    size = Usage.of(records, @copy_cost)
-    if size.load >= threshold {
-      heavy.push(key)
-    } else {
-      worker = hashed_worker(key, @workers, @seed)
-      hashed[worker] = hashed[worker].plus(size)
-    }
-  }
-
-  // The plan mustn't depend on the order in which the keys were counted.
-  heavy.sort()
-
-  Split { heavy, hashed }
-}
-
-fn Join.tile_heavy_keys(self, threshold: Int) -> Routing {
-  claim @can_use(result, threshold)
-
-  Split { heavy, hashed } = @split_keys(threshold)
-  hashed_loads = hashed.map(used => used.load)
-  @routing_for(heavy, balance(heavy.map(key => @counts.of(key)), hashed_loads, @copy_cost).tiles)
-}
-
-fn Join.routing_for(self, keys: [List<u8>], tiles: [List<List<Int>>]) -> Routing {
-  claim result.workers == @workers and result.seed == @seed
-  claim every key, _ in result.grids { keys.has(key) }
-
-  var grids = Map<List<u8>, Grid>()
-  for at, key in keys {
-    grids[key] = Grid.of(tiles[at]) else panic("a key's tiles are on different workers")
-  }
-
-  Routing.of(@workers, @seed, grids) else panic("tiles are only placed on workers that exist")
 }

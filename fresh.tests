@@ -1,6 +1,7 @@
 // A caller can't see the least limit of the default threshold alone, so these tests are here.
 
 import ./helpers { KeyNumber, Workers, least_limit, numbered_counts }
+import ./planner { total_load }
 
 test "the threshold is the highest that makes every key with many records heavy" (
   rows: List<(KeyNumber, u8, u8)>,
@@ -8,10 +9,17 @@ test "the threshold is the highest that makes every key with many records heavy"
   copy_cost: u8,
 ) {
   counts = numbered_counts(rows)
-  join = Join { counts, workers, copy_cost, seed: 0, senders: 1 }
-  total = try total_load(counts, copy_cost)
-  unlimited = join.fresh_plan(total, none, none)
-  least = least_limit(() => join.plan_at_threshold(total, none, 0)) else 0
+  join = Join {
+    counts,
+    workers,
+    copy_cost,
+    seed: 0,
+    senders: 1,
+    total_load: try total_load(counts, copy_cost),
+  }
+
+  unlimited = plan_without_limit(join, none)
+  least = least_limit(() => try_threshold(join, none, 0)) else 0
 
   var expected = unlimited.heavy_threshold
   all_records = rows.sum(((_, left, right)) => Int(left) + right)
@@ -22,7 +30,7 @@ test "the threshold is the highest that makes every key with many records heavy"
     }
   }
 
-  expect join.fresh_plan(total, none, least).heavy_threshold == expected
+  expect plan_with_limit(join, none, least).heavy_threshold == expected
 }
 
 test "a threshold of 1 is used just for the limits that are too low for the default" (
@@ -34,15 +42,21 @@ test "a threshold of 1 is used just for the limits that are too low for the defa
 ) {
   var counts = numbered_counts(rows)
   for number in 0..light_keys { counts.add(:left, "light {number}") }
-  join = Join { counts, workers, copy_cost, seed, senders: 1 }
-  total = try total_load(counts, copy_cost)
+  join = Join {
+    counts,
+    workers,
+    copy_cost,
+    seed,
+    senders: 1,
+    total_load: try total_load(counts, copy_cost),
+  }
 
-  least = least_limit(() => join.plan_at_threshold(total, none, 0)) else return
-  expect join.fresh_plan(total, none, least) == join.plan_at_threshold(total, none, least)
+  least = least_limit(() => try_threshold(join, none, 0)) else return
+  expect plan_with_limit(join, none, least) == try_threshold(join, none, least)
 
-  fine_least = try least_limit(() => join.fresh_plan(total, 1, 0))
-  expect least_limit(() => join.fresh_plan(total, none, 0)) == min(least, fine_least)
+  fine_least = try least_limit(() => plan_with_limit(join, 1, 0))
+  expect least_limit(() => plan_with_limit(join, none, 0)) == min(least, fine_least)
   if fine_least < least {
-    expect join.fresh_plan(total, none, least - 1) == join.fresh_plan(total, 1, least - 1)
+    expect plan_with_limit(join, none, least - 1) == plan_with_limit(join, 1, least - 1)
   }
 }

@@ -4,20 +4,21 @@
 import ./balance { balance }
 import ./fitting
 import ./grid { Grid }
+import ./join { Join, Plan }
 import ./need { Usage, records_if_hashed }
 import ./packing { Packer, Packing }
-import ./planner { Join, Plan, PlanError }
+import ./refusals { PlanError }
 import ./routing { Routing, hashed_worker }
 import ./threshold { finest_threshold, heavy_part, is_heavy, lower_for_floods }
 
 pub fn plan_without_limit(join: Join, given_threshold: Int?) -> Plan {
-  claim join.is_right(result, given_threshold else heavy_part(join.total_load, join.workers))
-  claim join.keeps_promises(result, none)
+  claim join.is_candidate(result, given_threshold else heavy_part(join.total_load, join.workers))
+  claim join.is_fit_to_return(result, none)
   claim result.forecast.peak_load() <= result.peak_load_if_hashed
 
   threshold = given_threshold else heavy_part(join.total_load, join.workers)
   hashed = join.hashed_plan(threshold)
-  tiled = join.plan_for(balanced_routing(join, threshold), hashed)
+  tiled = join.plan_with_routing(balanced_routing(join, threshold), hashed)
 
   // Placing is greedy, so on a small join the hash can be luckier.
   if beats_hashing(tiled) { tiled } else { hashed }
@@ -26,7 +27,7 @@ pub fn plan_without_limit(join: Join, given_threshold: Int?) -> Plan {
 // Tries the given threshold. If there's none, it tries the default and then the finest.
 pub fn plan_with_limit(join: Join, given_threshold: Int?, limit: Int) -> Plan fails PlanError {
   claim if succeeds {
-    join.keeps_promises(result, limit) and not result.kept_earlier_routing
+    join.is_fit_to_return(result, limit) and not result.kept_earlier_routing
   }
 
   try_threshold(join, given_threshold, limit) catch :limit_too_low(least) {
@@ -43,7 +44,7 @@ pub fn plan_with_limit(join: Join, given_threshold: Int?, limit: Int) -> Plan fa
 // lowers it for floods unless the plan without a limit fits.
 fn try_threshold(join: Join, threshold: Int?, limit: Int) -> Plan fails PlanError {
   claim if succeeds {
-    join.keeps_promises(result, limit) and not result.kept_earlier_routing
+    join.is_fit_to_return(result, limit) and not result.kept_earlier_routing
   }
 
   claim if fails :limit_too_low(least) {
@@ -105,7 +106,7 @@ fn lowest_peak_that_fits(join: Join, limit: Int, fallbacks: Fallbacks, guess: In
 
   proved require fallbacks.tightest is not none or fallbacks.hashed.need <= limit
 
-  claim join.is_right(result, threshold) and result.need <= limit
+  claim join.is_candidate(result, threshold) and result.need <= limit
   claim if fallbacks.hashed.need <= limit {
     result.forecast.peak_load() <= result.peak_load_if_hashed
   }
@@ -115,7 +116,7 @@ fn lowest_peak_that_fits(join: Join, limit: Int, fallbacks: Fallbacks, guess: In
   if hashed.need <= limit { to_beat = min(to_beat, hashed.peak_load_if_hashed) }
 
   best = (fitting.fastest(packer, limit, guess, to_beat) else tightest) else return hashed
-  packed = join.plan_for(routing_of_tiles(join, heavy_keys, best.tiles()), hashed)
+  packed = join.plan_with_routing(routing_of_tiles(join, heavy_keys, best.tiles()), hashed)
   if packed.need > limit { panic("each tile goes to a worker that has room for it") }
 
   if hashed.need <= limit and not beats_hashing(packed) { hashed } else { packed }

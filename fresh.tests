@@ -1,7 +1,20 @@
 // A caller can't see the least limit of the default threshold alone, so these tests are here.
 
+import ./counts { Counts }
 import ./helpers { KeyNumber, Workers, least_limit, numbered_counts }
-import ./planner { total_load }
+import ./refusals { checked_join }
+
+fn join_of(counts: Counts, workers: Int, copy_cost: Int, seed: u64) -> Join {
+  checked_join(
+    counts,
+    workers,
+    copy_cost,
+    heavy_threshold: none,
+    seed: seed,
+    record_limit: none,
+    senders: 1,
+  )
+}
 
 test "the threshold is the highest that makes every key with many records heavy" (
   rows: List<(KeyNumber, u8, u8)>,
@@ -9,15 +22,7 @@ test "the threshold is the highest that makes every key with many records heavy"
   copy_cost: u8,
 ) {
   counts = numbered_counts(rows)
-  join = Join {
-    counts,
-    workers,
-    copy_cost,
-    seed: 0,
-    senders: 1,
-    total_load: try total_load(counts, copy_cost),
-  }
-
+  join = join_of(counts, workers, copy_cost, seed: 0)
   unlimited = plan_without_limit(join, none)
   least = least_limit(() => try_threshold(join, none, 0)) else 0
 
@@ -42,14 +47,7 @@ test "a threshold of 1 is used just for the limits that are too low for the defa
 ) {
   var counts = numbered_counts(rows)
   for number in 0..light_keys { counts.add(:left, "light {number}") }
-  join = Join {
-    counts,
-    workers,
-    copy_cost,
-    seed,
-    senders: 1,
-    total_load: try total_load(counts, copy_cost),
-  }
+  join = join_of(counts, workers, copy_cost, seed)
 
   least = least_limit(() => try_threshold(join, none, 0)) else return
   expect plan_with_limit(join, none, least) == try_threshold(join, none, least)

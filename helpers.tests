@@ -1,5 +1,6 @@
 import ./counts { Count, Counts }
-import ./planner { Plan, PlanError }
+import ./join { Plan }
+import ./refusals { PlanError }
 
 // With few keys, generated rows often share one.
 pub type KeyNumber = Int where 0 <= it <= 11

@@ -3,8 +3,9 @@
 
 import ./counts { Counts }
 import ./forecast { Forecast, copies_fit, grid_copies, predict, routed_load }
-import ./need { largest_need, records_if_hashed, worker_need }
-import ./planner { Join, Plan, PlanError }
+import ./join { Join, Plan }
+import ./need { is_largest_need, largest_need, records_if_hashed, worker_need }
+import ./refusals { PlanError }
 import ./routing { Routing }
 import ./threshold { finest_threshold, is_heavy, is_kept_threshold, least_cut_load, lower_for_cuts }
 import ./work { load }
@@ -21,7 +22,7 @@ pub fn keep_if_nearly_as_good(
   given_threshold: Int?,
   record_limit: Int?,
 ) -> Plan? {
-  proved require join.keeps_promises(fresh, record_limit) and fresh.heavy_threshold >= 0
+  proved require join.is_fit_to_return(fresh, record_limit) and fresh.heavy_threshold >= 0
 
   claim (result is not none) == should_keep(
     earlier, fresh, join.counts, join.copy_cost, given_threshold, record_limit, join.senders,
@@ -32,7 +33,7 @@ pub fn keep_if_nearly_as_good(
   }
 
   claim if result is some(kept) {
-    join.keeps_promises(kept, record_limit)
+    join.is_fit_to_return(kept, record_limit)
       and kept.kept_earlier_routing
       and identical(kept.routing, earlier)
       and kept.peak_load_if_hashed == fresh.peak_load_if_hashed
@@ -65,11 +66,31 @@ pub fn keep_as_last_resort(
   limit: Int,
   fresh_least: Int,
 ) -> Plan fails PlanError {
+  spec keys = join.counts.tallies.entry_list()
+  spec is_allowed = is_reusable(
+    earlier,
+    join.counts,
+    join.workers,
+    join.copy_cost,
+    given_threshold else 1,
+    join.seed,
+  )
+
   proved require any worker in 0..join.workers {
-    records_if_hashed(join.counts.tallies.entry_list(), join.workers, join.seed, worker) > limit
+    records_if_hashed(keys, join.workers, join.seed, worker) > limit
   }
 
-  claim if succeeds { join.keeps_promises(result, limit) }
+  claim if succeeds { is_allowed and join.is_fit_to_return(result, limit) }
+
+  // A reusable routing lowers the least limit to its own need.
+  claim if fails :limit_too_low(least) {
+    least <= fresh_least
+      and (least == fresh_least
+        or (is_allowed and is_largest_need(least, earlier, keys, join.senders)))
+      and not (is_allowed and every worker in 0..earlier.workers {
+        worker_need(earlier, keys, join.senders, worker) < least
+      })
+  }
 
   threshold = given_threshold else finest_threshold
   Figures { forecast, need } = figures_if_reusable(

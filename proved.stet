@@ -8,10 +8,11 @@ import ./forecast {
   Assignment, KeyCount, arrivals, routed_copies, load_if_hashed, no_grids_is_hashing, pairs_of,
   routed_load,
 }
+import ./join { Plan }
 import ./keeping { is_reusable, should_keep }
 import ./need { no_grids_needs_hashed_records, records_if_hashed, spare_for, worker_need }
-import ./planner { Plan, PlanError }
 import ./receiver { Receiver }
+import ./refusals { PlanError }
 import ./rotation { deliveries_are_even, has_key, period }
 import ./router { Router, Summary, first_turns }
 import ./routing { Routing }

@@ -4,10 +4,13 @@ pub module
 
 import ./counts
 import ./forecast { load_if_hashed }
+import ./fresh { plan_with_limit, plan_without_limit }
 import ./grid
+import ./join
+import ./keeping { keep_as_last_resort, keep_if_nearly_as_good }
 import ./need { is_largest_need, records_if_hashed }
-import ./planner
 import ./receiver
+import ./refusals { checked_join }
 import ./router
 import ./routing
 import ./work { exact_load }
@@ -20,8 +23,8 @@ pub type Counts = counts.Counts
 pub type CountError = counts.CountError
 
 // The plan.
-pub type Plan = planner.Plan
-pub type PlanError = planner.PlanError
+pub type Plan = join.Plan
+pub type PlanError = refusals.PlanError
 pub type Routing = routing.Routing
 pub type WorkerCount = routing.WorkerCount
 pub type Grid = grid.Grid
@@ -133,7 +136,16 @@ pub fn plan(
     earlier_routing is some(earlier) and identical(result.routing, earlier)
   }
 
-  planner.plan(
-    key_counts, workers, copy_cost, heavy_threshold, seed, record_limit, senders, earlier_routing,
-  )
+  checked =
+    checked_join(key_counts, workers, copy_cost, heavy_threshold, seed, record_limit, senders)
+  fresh = match record_limit {
+    none => plan_without_limit(checked, heavy_threshold)
+    some(limit) => plan_with_limit(checked, heavy_threshold, limit) catch :limit_too_low(least) {
+      earlier = earlier_routing else fail :limit_too_low(least)
+      return keep_as_last_resort(checked, earlier, heavy_threshold, limit, least)
+    }
+  }
+
+  earlier = earlier_routing else return fresh
+  keep_if_nearly_as_good(checked, earlier, fresh, heavy_threshold, record_limit) else fresh
 }

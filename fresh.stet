@@ -1,15 +1,21 @@
 // Searches for the fresh plan, which is the one that the caller gets with no earlier routing. It
 // finds the heavy keys, has them cut and placed, and compares the result with plain hashing.
+//
+// There are two ways to cut and place them. without_limit/ only has to even out the load, so each
+// tile can go to the least busy worker. with_limit/ has to fit the records too, and no one order of
+// the workers suits both, so it tries several tactics against a budget. The two give different
+// plans, and the second is only used if the first one's plan doesn't fit. What they share is in
+// tiling.stet and tolerance.stet.
 
-import ./balance { balance }
-import ./fitting
 import ./grid { Grid }
 import ./join { Join, Plan }
 import ./need { Usage, records_if_hashed }
-import ./packing { Packer, Packing }
 import ./refusals { PlanError }
 import ./routing { Routing, hashed_worker }
 import ./threshold { finest_threshold, heavy_part, is_heavy, lower_for_floods }
+import ./with_limit/fitting
+import ./with_limit/packing { Packer, Packing }
+import ./without_limit/balance { balance }
 
 pub fn plan_without_limit(join: Join, given_threshold: Int?) -> Plan {
   claim join.is_candidate(result, given_threshold else heavy_part(join.total_load, join.workers))

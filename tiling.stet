@@ -1,21 +1,22 @@
-// Chooses how many rows and columns to cut a heavy key into.
+// Chooses how many rows and columns to cut a heavy key into, with or without a limit.
 
 import ./counts { Tally }
 import ./routing { WorkerCount }
 import ./work { CopyCost, Shape, load }
 
-// Returns the shape that copies the fewest records while keeping each tile's load within `limit`.
-// If the limit can't be met, it comes as close as it can. Each tile needs a worker of its own.
+// Returns the shape that copies the fewest records while keeping each tile's load within
+// `tile_cap`. If the cap can't be met, it comes as close as it can. Each tile needs a worker of its
+// own.
 pub fn choose_shape(
   records: Tally,
-  limit: Int,
+  tile_cap: Int,
   workers: WorkerCount,
   copy_cost: CopyCost,
 ) -> Shape {
-  if cheapest_shape(records, limit, workers, copy_cost) is some(shape) { return shape }
+  if cheapest_shape(records, tile_cap, workers, copy_cost) is some(shape) { return shape }
 
-  lowest = lowest_limit(records, workers, copy_cost)
-  cheapest_shape(records, lowest, workers, copy_cost) else panic("the lowest limit can be met")
+  lowest = lowest_cap(records, workers, copy_cost)
+  cheapest_shape(records, lowest, workers, copy_cost) else panic("the lowest tile_cap can be met")
 }
 
 // `rooms` is how much more load each worker can take, most first. Returns the shape with the fewest
@@ -59,13 +60,18 @@ pub fn copy_count(shape: Shape, records: Tally) -> i128 {
   i128(copies.left) + copies.right
 }
 
-fn cheapest_shape(records: Tally, limit: Int, workers: WorkerCount, copy_cost: CopyCost) -> Shape? {
+fn cheapest_shape(
+  records: Tally,
+  tile_cap: Int,
+  workers: WorkerCount,
+  copy_cost: CopyCost,
+) -> Shape? {
   var best: Shape? = none
   for rows in 1..=most_rows(records, workers) {
     // From here on, copying the right side alone costs as much as the best shape does.
     if best is some(found) and records.right * (rows - 1) >= copy_count(found, records) { break }
 
-    columns = fewest_columns(records, rows, limit, copy_cost) else continue
+    columns = fewest_columns(records, rows, tile_cap, copy_cost) else continue
     if columns > workers / rows { continue }
 
     shape = Shape { rows, columns }
@@ -76,21 +82,21 @@ fn cheapest_shape(records: Tally, limit: Int, workers: WorkerCount, copy_cost: C
   best
 }
 
-// Returns none if the tiles would be over the limit however narrow they were.
-fn fewest_columns(records: Tally, rows: Int, limit: Int, copy_cost: CopyCost) -> Int? {
+// Returns none if the tiles would be over the cap however narrow they were.
+fn fewest_columns(records: Tally, rows: Int, tile_cap: Int, copy_cost: CopyCost) -> Int? {
   // A tile's load grows by the same amount with each right record.
   height = records.left.ceil_div(rows)
   base = load(Tally { left: height }, copy_cost)
-  if base > limit { return none }
+  if base > tile_cap { return none }
   if records.right == 0 { return 1 }
 
   per_right_record = load(Tally { left: height, right: 1 }, copy_cost) - base
-  width = (limit - base) / per_right_record
+  width = (tile_cap - base) / per_right_record
   if width == 0 { none } else { records.right.ceil_div(width) }
 }
 
-// Returns the lowest limit that some shape meets.
-fn lowest_limit(records: Tally, workers: WorkerCount, copy_cost: CopyCost) -> Int {
+// Returns the lowest cap that some shape meets.
+fn lowest_cap(records: Tally, workers: WorkerCount, copy_cost: CopyCost) -> Int {
   var lowest = load(records, copy_cost)
   for rows in 1..=most_rows(records, workers) {
     shape = Shape { rows, columns: workers / rows }

@@ -1,4 +1,4 @@
-test "a key within the limit isn't cut" {
+test "a key within the cap isn't cut" {
   expect choose_shape(Tally { left: 10, right: 10 }, 140, 8, 1) == Shape { rows: 1, columns: 1 }
 }
 
@@ -16,26 +16,26 @@ test "dear copying makes a squarer shape worth an idle worker" {
 
 type Few = Int where 0 <= it <= 40
 
-test "no other shape meets the limit with fewer copies" (
+test "no other shape meets the cap with fewer copies" (
   left: Few,
   right: Few,
-  limit: u8,
+  tile_cap: u8,
   spare_workers: Few,
   copy_cost: Few,
 ) {
   workers = spare_workers + 1
 
-  // Ranks a shape by how far it's over the limit, and then by its copies.
+  // Ranks a shape by how far it's over the cap, and then by its copies.
   var ranks = Map<(Int, Int), (Int, Int)>()
   for rows in 1..=workers {
     for columns in 1..=workers / rows {
       (height, width) = (left.ceil_div(rows), right.ceil_div(columns))
-      excess = max(height * width + (height + width) * (1 + copy_cost) - Int(limit) * 8, 0)
+      excess = max(height * width + (height + width) * (1 + copy_cost) - Int(tile_cap) * 8, 0)
       ranks[(rows, columns)] = (excess, left * (columns - 1) + right * (rows - 1))
     }
   }
 
-  shape = choose_shape(Tally { left, right }, Int(limit) * 8, workers, copy_cost)
+  shape = choose_shape(Tally { left, right }, Int(tile_cap) * 8, workers, copy_cost)
   expect ranks.get((shape.rows, shape.columns)) == ranks.values().min()
   expect shape.rows <= max(left, 1) and shape.columns <= max(right, 1)
 }

@@ -1,10 +1,11 @@
-// Cuts and places the heavy keys so that no worker is over a budget, in its load or in its need.
+// Cuts and places the heavy keys for a plan with a limit, so that no worker is over a budget, in
+// its load or in its need.
 
-import ./counts { Tally }
-import ./need { SenderCount, Usage, spare_room }
+import ../counts { Tally }
+import ../need { SenderCount, Usage, spare_room }
+import ../tiling { choose_shape, copy_count, largest_tile_load, narrowest_shapes }
+import ../work { CopyCost, Shape }
 import ./queue { Queue }
-import ./tiling { choose_shape, copy_count, largest_tile_load, narrowest_shapes }
-import ./work { CopyCost, Shape }
 
 // Each tactic gets this many tries at a budget.
 const tries = 4
@@ -150,10 +151,10 @@ fn Packer.try_to_pack(self, budget: Usage, tactic: Tactic, is_spread: [Bool]) ->
   for class in order {
     var keys = @classes[class][..], queue = Queue.new(packing.rooms, keys[0].size)
     while keys.first() is some(key) {
-      tile_limit = if is_spread[class] { @spread_tile_load(key, tactic) } else { budget.load }
-      if key.size.load <= tile_limit and key.size.is_within(packing.rooms[queue.first()]) {
+      tile_cap = if is_spread[class] { @spread_tile_load(key, tactic) } else { budget.load }
+      if key.size.load <= tile_cap and key.size.is_within(packing.rooms[queue.first()]) {
         keys = keys[@place_whole(keys, edit queue, edit packing)..]
-      } else if @place_cut(key, tile_limit, tactic, edit queue, edit packing) {
+      } else if @cut_to_fit(key, tile_cap, tactic, edit queue, edit packing) {
         keys = keys[1..]
       } else {
         return :stuck_at(class)
@@ -196,18 +197,18 @@ fn Packer.spread_tile_load(self, key: HeavyKey, tactic: Tactic) -> Int {
   max(wanted, largest_tile_load(shape, key.records, @copy_cost))
 }
 
-// No tile's load may be over `tile_limit`. Returns false if the key doesn't fit however it's cut.
-fn Packer.place_cut(
+// No tile's load may be over `tile_cap`. Returns false if the key doesn't fit however it's cut.
+fn Packer.cut_to_fit(
   self,
   key: HeavyKey,
-  tile_limit: Int,
+  tile_cap: Int,
   tactic: Tactic,
   edit queue: Queue,
   edit packing: Packing,
 ) -> Bool {
   // `least_rooms[i]` is the room that all of `workers[..=i]` have.
   var workers = List<Int>(), least_rooms = List<Usage>(), chosen: Shape? = none
-  var least = Usage { ..packing.budget, load: tile_limit }
+  var least = Usage { ..packing.budget, load: tile_cap }
   while chosen is none and workers.size < packing.rooms.size {
     // Each try has twice the workers of the last, so a key with few tiles only looks at a few.
     for _ in 0..max(workers.size, 1) {
@@ -217,7 +218,7 @@ fn Packer.place_cut(
       least_rooms.push(least)
     }
 
-    chosen = @shape_within(least_rooms, key.records, tactic)
+    chosen = @shape_for_rooms(least_rooms, key.records, tactic)
   }
 
   shape = chosen else return false
@@ -235,7 +236,7 @@ fn Packer.place_cut(
   true
 }
 
-fn Packer.shape_within(self, least_rooms: [Usage], records: Tally, tactic: Tactic) -> Shape? {
+fn Packer.shape_for_rooms(self, least_rooms: [Usage], records: Tally, tactic: Tactic) -> Shape? {
   fitting = narrowest_shapes(records, least_rooms.size, shape => {
     @tile_size(records, shape, 0, 0).is_within(least_rooms[shape.rows * shape.columns - 1])
   })

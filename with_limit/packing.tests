@@ -1,4 +1,4 @@
-import ./grid { Grid }
+import ../grid { Grid }
 
 const idle = [Usage {}; 9]
 

@@ -1,11 +1,12 @@
-// Searches for the budgets that the heavy keys can be packed within.
+// Searches for the budgets that the heavy keys can be packed within, for a plan with a limit on
+// each worker's records. fresh.stet says why the plan without a limit is made another way.
 //
 // Keys that are alike fit within any budget from the peak and the need of NOTES.md's plain plan up,
 // since with the fewest tiles, one that's left over never takes more workers than that plan's
 // group. So each search ends within 1% of that plan's figure, or below it.
 
-import ./balance { is_close }
-import ./need { Usage }
+import ../need { Usage }
+import ../tolerance { is_close }
 import ./packing { Packer, Packing }
 
 // Returns the packing with the lowest need that's found, whatever its load. Returns none unless

@@ -1,4 +1,4 @@
-import ./grid { Grid }
+import ../grid { Grid }
 
 fn one_sided(left: Size, rows: Int) -> Cut {
   Cut { records: Tally { left }, shape: Shape { rows, columns: 1 } }

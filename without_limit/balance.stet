@@ -1,15 +1,18 @@
-// Decides how finely to cut the heavy keys. Small tiles pack evenly but need more copies, and
-// copies add to the load. It first tries a series of limits on a tile's load, which cut all keys of
-// one size alike. Then it tries to beat the best of those by cutting only the keys that are left
-// over.
+// Decides how finely to cut the heavy keys for the plan without a limit, where only the load
+// matters. fresh.stet says why a plan with a limit is made another way.
+//
+// Small tiles pack evenly but need more copies, and copies add to the load. This first tries a
+// series of caps on a tile's load, which cut all keys of one size alike. Then it tries to beat the
+// best of those by cutting only the keys that are left over.
 
-import ./counts { Count, Tally }
+import ../counts { Count, Tally }
+import ../routing { WorkerCount }
+import ../tiling { choose_shape, copy_count }
+import ../tolerance { is_close }
+import ../work { CopyCost, load }
 import ./placement { Cut, Placement, place, place_within }
-import ./routing { WorkerCount }
-import ./tiling { choose_shape, copy_count }
-import ./work { CopyCost, load }
 
-// The search ends once a tile's limit is this small a part of a worker's load.
+// The search ends once the cap on a tile's load is this small a part of a worker's load.
 const finest_part = 64
 
 // The heavy keys, and the loads that the other keys have already put on the workers.
@@ -22,19 +25,19 @@ pub fn balance(heavy: [Tally], hashed_loads: [Int], copy_cost: CopyCost) -> Plac
   job.cut_leftovers(job.cut_evenly())
 }
 
-// Returns the best placement that has one limit for every key's tiles.
+// Returns the best placement that has one cap for every key's tiles.
 fn Job.cut_evenly(self) -> Placement {
-  even_limit = @even_limit()
+  even_cap = @even_cap()
 
   // Tiles somewhat over the average load can be the best there is, if there are few workers.
-  var limit = even_limit + min(even_limit / 2, Int.max_value() - even_limit)
-  var cuts = @cut(limit)
+  var tile_cap = even_cap + min(even_cap / 2, Int.max_value() - even_cap)
+  var cuts = @cut(tile_cap)
   var best = place(cuts, @hashed_loads, @copy_cost)
-  while limit > even_limit / finest_part and not @is_good_enough(best, cuts) {
-    decreases limit
+  while tile_cap > even_cap / finest_part and not @is_good_enough(best, cuts) {
+    decreases tile_cap
 
-    limit -= limit.ceil_div(16)
-    finer = @cut(limit)
+    tile_cap -= tile_cap.ceil_div(16)
+    finer = @cut(tile_cap)
     if finer == cuts { continue }
 
     cuts = finer
@@ -76,9 +79,9 @@ fn Job.cut_leftovers(self, take even: Placement) -> Placement {
   best
 }
 
-fn Job.cut(self, limit: Int) -> List<Cut> {
+fn Job.cut(self, tile_cap: Int) -> List<Cut> {
   @heavy.map(records => {
-    Cut { records, shape: choose_shape(records, limit, @workers, @copy_cost) }
+    Cut { records, shape: choose_shape(records, tile_cap, @workers, @copy_cost) }
   })
 }
 
@@ -93,9 +96,9 @@ fn Job.average_load(self, cuts: [Cut]) -> Int {
   Int(total / @workers)
 }
 
-// Returns, to within about 1%, the limit that equals the average load that it leads to. If copying
+// Returns, to within about 1%, the cap that equals the average load that it leads to. If copying
 // is dear, that's far above an even share of the uncut work.
-fn Job.even_limit(self) -> Int {
+fn Job.even_cap(self) -> Int {
   var low = @average_load(@cut(Int.max_value())), high = @average_load(@cut(low))
   while high - low > max(low / 100, 1) {
     decreases high - low
@@ -114,6 +117,3 @@ fn Job.floor(self, cuts: [Cut]) -> Count { max(@average_load(cuts), @hashed_load
 fn Job.is_good_enough(self, best: Placement, cuts: [Cut]) -> Bool {
   is_close(best.peak_load, @floor(cuts))
 }
-
-// Within 1% of a floor, more copying isn't worth it.
-pub fn is_close(peak: Int, floor: Int) -> Bool { peak - floor <= floor / 100 }

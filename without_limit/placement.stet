@@ -1,8 +1,8 @@
-// Gives each tile to a worker.
+// Gives each tile to a worker for the plan without a limit, going by the workers' loads alone.
 
-import ./counts { Count, Tally }
-import ./tiling { fewest_tiles, largest_tile_load }
-import ./work { CopyCost, Shape, load }
+import ../counts { Count, Tally }
+import ../tiling { fewest_tiles, largest_tile_load }
+import ../work { CopyCost, Shape, load }
 
 // A heavy key's records, and how they're to be cut.
 pub data Cut { records: Tally, shape: Shape }
@@ -13,9 +13,9 @@ pub data Placement {
   peak_load: Count,
 }
 
-data Worker { load: Int, number: Int }
+data WorkerLoad { load: Int, number: Int }
 
-fn is_less_busy(a: Worker, b: Worker) -> Bool { (a.load, a.number) < (b.load, b.number) }
+fn is_less_busy(a: WorkerLoad, b: WorkerLoad) -> Bool { (a.load, a.number) < (b.load, b.number) }
 
 // Adds the cuts' tiles to the loads that the workers already have. The largest tiles are placed
 // first, each on the least busy worker that has no tile of the same key. So two workers end up no
@@ -27,7 +27,9 @@ pub fn place(cuts: [Cut], start_loads: [Int], copy_cost: CopyCost) -> Placement 
   order = heaviest_first(cuts.map(cut => largest_tile_load(cut.shape, cut.records, copy_cost)))
 
   var tiles = List.filled(cuts.size, List<List<Int>>())
-  for at in order { tiles[at] = place_cut(cuts[at], edit waiting, copy_cost) }
+  for at in order {
+    tiles[at] = give_out_tiles(cuts[at], edit waiting, copy_cost)
+  }
 
   Placement { tiles, peak_load: peak_load(waiting) }
 }
@@ -50,8 +52,8 @@ pub fn place_within(
 
   var tiles = List.filled(heavy.size, List<List<Int>>())
   for at in order {
-    shape = try shape_within(ceiling, heavy[at], edit waiting, copy_cost)
-    tiles[at] = place_cut(Cut { records: heavy[at], shape }, edit waiting, copy_cost)
+    shape = try shape_under_ceiling(ceiling, heavy[at], edit waiting, copy_cost)
+    tiles[at] = give_out_tiles(Cut { records: heavy[at], shape }, edit waiting, copy_cost)
   }
 
   peak = peak_load(waiting)
@@ -62,13 +64,13 @@ pub fn place_within(
 
 // Returns the shape that fits on the fewest of the least busy workers, which leaves the most for
 // the keys to come. The heap ends up with the same workers as it began with.
-fn shape_within(
+fn shape_under_ceiling(
   ceiling: Int,
   records: Tally,
-  edit waiting: Heap<Worker>,
+  edit waiting: Heap<WorkerLoad>,
   copy_cost: CopyCost,
 ) -> Shape? {
-  var least_busy = List<Worker>(), shape: Shape? = none
+  var least_busy = List<WorkerLoad>(), shape: Shape? = none
   while shape is none and not waiting.is_empty() {
     // Each try has twice the workers of the last, so a key with few tiles only looks at a few.
     for _ in 0..max(least_busy.size, 1) { least_busy.push(waiting.pop(is_less_busy) else break) }
@@ -87,25 +89,29 @@ fn heaviest_first(loads: [Int]) -> List<Int> {
   order.map(item => item.1)
 }
 
-fn queue_workers(loads: [Int]) -> Heap<Worker> {
+fn queue_workers(loads: [Int]) -> Heap<WorkerLoad> {
   Heap.of(
-    List.filled_by(loads.size, number => Worker { load: loads[number], number }),
+    List.filled_by(loads.size, number => WorkerLoad { load: loads[number], number }),
     is_less_busy,
   )
 }
 
-fn peak_load(workers: Heap<Worker>) -> Int {
+fn peak_load(workers: Heap<WorkerLoad>) -> Int {
   workers.unordered().map(worker => worker.load).max() else 0
 }
 
-fn place_cut(cut: Cut, edit waiting: Heap<Worker>, copy_cost: CopyCost) -> List<List<Int>> {
+fn give_out_tiles(
+  cut: Cut,
+  edit waiting: Heap<WorkerLoad>,
+  copy_cost: CopyCost,
+) -> List<List<Int>> {
   Shape { rows, columns } = cut.shape
 
   // With a low threshold, there may be a million whole keys to place on every try.
   if rows * columns == 1 and waiting.peek() is some(worker) {
     number = worker.number
     waiting.replace_first(
-      Worker { number, load: worker.load + load(cut.records, copy_cost) },
+      WorkerLoad { number, load: worker.load + load(cut.records, copy_cost) },
       is_less_busy,
     )
     return [[number]]
@@ -119,11 +125,11 @@ fn place_cut(cut: Cut, edit waiting: Heap<Worker>, copy_cost: CopyCost) -> List<
   largest_first.sort_by_int(((tile_load, _, _)) => -tile_load)
 
   // A worker stays out of the heap until the whole key is placed, so it can't get a second tile.
-  var tiles = List.filled(rows, List.filled(columns, 0)), chosen = List<Worker>()
+  var tiles = List.filled(rows, List.filled(columns, 0)), chosen = List<WorkerLoad>()
   for (tile_load, row, column) in largest_first {
     worker = waiting.pop(is_less_busy) else panic("a cut has no more tiles than there are workers")
     tiles[row][column] = worker.number
-    chosen.push(Worker { ..worker, load: worker.load + tile_load })
+    chosen.push(WorkerLoad { ..worker, load: worker.load + tile_load })
   }
 
   for worker in chosen { waiting.push(worker, is_less_busy) }

@@ -1,6 +1,6 @@
 import random
-import ./helpers { arrangements }
-import ./work { Shape }
+import ../helpers { arrangements }
+import ../work { Shape }
 
 fn tile_counts(placement: Placement) -> List<Int> {
   placement.tiles.map(grid => grid.sum(row => row.size))

@@ -31,6 +31,20 @@ pub fn fewest_tiles(records: Tally, rooms: [Int], copy_cost: CopyCost) -> Shape?
   fitting.min_by(shape => (shape.rows * shape.columns, copy_count(shape, records)))
 }
 
+// Asks for a shape on 1 worker, then 2, 4 and so on up to all of them, and returns the first that's
+// found. So a key with few tiles only looks at a few workers.
+pub fn first_shape_by_doubling(workers: WorkerCount, shape_on: fn(Int) -> Shape?) -> Shape? {
+  var count = 0
+  while count < workers {
+    decreases workers - count
+
+    count = min(max(count * 2, 1), workers)
+    if shape_on(count) is some(shape) { return shape }
+  }
+
+  none
+}
+
 // For each number of rows, returns the shape with the fewest columns that fits, if there is one.
 pub fn narrowest_shapes(
   records: Tally,

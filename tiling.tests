@@ -63,3 +63,14 @@ test "no other shape fits the workers' room with fewer tiles, or with as few and
   chosen = fewest_tiles(Tally { left, right }, rooms, copy_cost)
   expect chosen.map(shape => ranks[(shape.rows, shape.columns)]) == ranks.values().min()
 }
+
+test "the workers are doubled until a shape is found, or all of them have been tried" {
+  (wanted, expected) = each<(Int, List<Int>)>((1, [1]), (3, [1, 2, 4]), (7, [1, 2, 4, 6]))
+  var tried = List<Int>()
+  found = first_shape_by_doubling(6, count => {
+    tried.push(count)
+    if count >= wanted { Shape { rows: count, columns: 1 } } else { none }
+  })
+
+  expect tried == expected and (found is none) == (wanted > 6)
+}

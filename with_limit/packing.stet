@@ -3,7 +3,9 @@
 
 import ../counts { Tally }
 import ../need { SenderCount, Usage, spare_room }
-import ../tiling { choose_shape, copy_count, largest_tile_load, narrowest_shapes }
+import ../tiling {
+  choose_shape, copy_count, first_shape_by_doubling, largest_tile_load, narrowest_shapes,
+}
 import ../work { CopyCost, Shape }
 import ./queue { Queue }
 
@@ -70,8 +72,8 @@ pub fn Packer.new(
   })
 
   keys.sort_by_int(key => -key.size.load)
-  keys.sort_by_int(key => -key.class())
-  classes = keys.chunks_by(key => key.class()).map(class => copy class)
+  keys.sort_by_int(key => -key.class_rank())
+  classes = keys.chunks_by(key => key.class_rank()).map(class => copy class)
 
   share = Usage {
     load: (hashed.sum(used => used.load) + keys.sum(key => key.size.load)).ceil_div(hashed.size),
@@ -88,7 +90,10 @@ pub fn Packer.new(
   Packer { classes, hashed, copy_cost, senders, share, floor }
 }
 
-fn HeavyKey.class(self) -> Int {
+// Keys are in one class if they have the same rank. It orders them by the bits in their load, then
+// by the bits in their records, which are fewer than 64, and then by whether they're lopsided. It's
+// one Int and not a tuple so that `sort_by_int` can take it, which is faster on a million keys.
+fn HeavyKey.class_rank(self) -> Int {
   (@size.load.bit_width() * 64 + @size.need.bit_width()) * 2 + Int(@is_lopsided)
 }
 
@@ -207,19 +212,18 @@ fn Packer.cut_to_fit(
   edit packing: Packing,
 ) -> Bool {
   // `least_rooms[i]` is the room that all of `workers[..=i]` have.
-  var workers = List<Int>(), least_rooms = List<Usage>(), chosen: Shape? = none
+  var workers = List<Int>(), least_rooms = List<Usage>()
   var least = Usage { ..packing.budget, load: tile_cap }
-  while chosen is none and workers.size < packing.rooms.size {
-    // Each try has twice the workers of the last, so a key with few tiles only looks at a few.
-    for _ in 0..max(workers.size, 1) {
-      worker = queue.pop() else break
+  chosen = first_shape_by_doubling(packing.rooms.size, count => {
+    while workers.size < count {
+      worker = queue.pop() else panic("every worker is in the queue")
       least = least.common(packing.rooms[worker])
       workers.push(worker)
       least_rooms.push(least)
     }
 
-    chosen = @shape_for_rooms(least_rooms, key.records, tactic)
-  }
+    @shape_for_rooms(least_rooms, key.records, tactic)
+  })
 
   shape = chosen else return false
   tiles = workers[..shape.rows * shape.columns].chunks(shape.columns).map(row => copy row)

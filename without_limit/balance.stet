@@ -8,7 +8,7 @@
 import ../counts { Count, Tally }
 import ../routing { WorkerCount }
 import ../tiling { choose_shape, copy_count }
-import ../tolerance { is_close }
+import ../tolerance { is_close, least_worthwhile_gain }
 import ../work { CopyCost, load }
 import ./placement { Cut, Placement, place, place_within }
 
@@ -61,7 +61,7 @@ fn Job.cut_leftovers(self, take even: Placement) -> Placement {
 
   // Most joins have little to gain, and a try can be slow. So the first aims to gain just 1%, and
   // each aims for twice as much as the last, but for no more than half of what might be left.
-  var gain = best.peak_load / 101 + 1
+  var gain = least_worthwhile_gain(best.peak_load)
   while not is_close(best.peak_load, floor) {
     invariant gain >= 1 and floor >= 0 and best.peak_load <= old even.peak_load
     decreases best.peak_load - floor

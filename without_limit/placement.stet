@@ -1,7 +1,7 @@
 // Gives each tile to a worker for the plan without a limit, going by the workers' loads alone.
 
 import ../counts { Count, Tally }
-import ../tiling { fewest_tiles, largest_tile_load }
+import ../tiling { fewest_tiles, first_shape_by_doubling, largest_tile_load }
 import ../work { CopyCost, Shape, load }
 
 // A heavy key's records, and how they're to be cut.
@@ -70,12 +70,14 @@ fn shape_under_ceiling(
   edit waiting: Heap<WorkerLoad>,
   copy_cost: CopyCost,
 ) -> Shape? {
-  var least_busy = List<WorkerLoad>(), shape: Shape? = none
-  while shape is none and not waiting.is_empty() {
-    // Each try has twice the workers of the last, so a key with few tiles only looks at a few.
-    for _ in 0..max(least_busy.size, 1) { least_busy.push(waiting.pop(is_less_busy) else break) }
-    shape = fewest_tiles(records, least_busy.map(worker => ceiling - worker.load), copy_cost)
-  }
+  var least_busy = List<WorkerLoad>()
+  shape = first_shape_by_doubling(waiting.size, count => {
+    while least_busy.size < count {
+      least_busy.push(waiting.pop(is_less_busy) else panic("there are that many workers"))
+    }
+
+    fewest_tiles(records, least_busy.map(worker => ceiling - worker.load), copy_cost)
+  })
 
   for worker in least_busy { waiting.push(worker, is_less_busy) }
 

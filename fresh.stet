@@ -19,7 +19,7 @@ import ./without_limit/balance { balance }
 
 pub fn plan_without_limit(join: Join, given_threshold: Int?) -> Plan {
   claim join.is_candidate(result, given_threshold else heavy_part(join.total_load, join.workers))
-  claim join.is_fit_to_return(result, none)
+  claim join.is_fit_to_return(result, none) and result.need >= 0
   claim result.forecast.peak_load() <= result.peak_load_if_hashed
 
   threshold = given_threshold else heavy_part(join.total_load, join.workers)

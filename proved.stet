@@ -94,3 +94,9 @@ pub data Settings {
   seed: u64,
   senders: Int,
 }
+
+fn Settings.plan(self, limit: Int?, earlier_routing: Routing?) -> Plan fails PlanError {
+  skewjoin.plan(
+    @counts, @workers, @copy_cost, @heavy_threshold, @seed, limit, @senders, earlier_routing,
+  )
+}

@@ -3,15 +3,10 @@
 
 part of proved
 
-pub type Answer = planned(Plan) | too_low(Int)
+pub type Answer = planned(Plan) | refused(PlanError)
 
 fn Settings.answer(self, limit: Int?, earlier_routing: Routing? = none) -> Answer {
-  made = skewjoin.plan(
-    @counts, @workers, @copy_cost, @heavy_threshold, @seed, limit, @senders, earlier_routing,
-  ) catch :limit_too_low(least) {
-    return :too_low(least)
-  }
-
+  made = @plan(limit, earlier_routing) catch problem { return :refused(problem) }
   :planned(made)
 }
 
@@ -22,13 +17,17 @@ pub fn try_two_limits(
   first: Int,
   second: Int,
 ) -> (Answer, Answer) {
-  claim if succeeds and result.0 is :too_low(least) {
-    first < least
-      and if second < least {
-        result.1 is :too_low(again) and again == least
-      } else {
-        result.1 is :planned(_)
-      }
+  claim if result.0 is :refused(:limit_too_low(least)) { first < least }
+  claim if result.0 is :refused(:limit_too_low(least)) and second >= least {
+    result.1 is :planned(_)
+  }
+
+  claim if result.0 is :refused(:limit_too_low(least)) and 0 <= second < least {
+    result.1 is :refused(:limit_too_low(again)) and again == least
+  }
+
+  claim if result.0 is :refused(:limit_too_low(_)) and second < 0 {
+    result.1 is :refused(:negative_limit)
   }
 
   (settings.answer(first, earlier_routing), settings.answer(second, earlier_routing))
@@ -38,12 +37,11 @@ pub fn try_two_limits(
 pub fn plan_without_and_with(settings: Settings, limit: Int) -> (Answer, Answer) {
   spec tallies = settings.counts.tallies
 
-  claim if succeeds and result.0 is :planned(unlimited) and unlimited.need <= limit {
+  claim if result.0 is :planned(unlimited) and unlimited.need <= limit {
     result.1 is :planned(limited) and identical(limited, unlimited)
   }
 
-  claim if succeeds
-      and result.0 is :planned(unlimited)
+  claim if result.0 is :planned(unlimited)
       and result.1 is :planned(limited)
       and unlimited.need > limit
       and settings.heavy_threshold is none {
@@ -59,7 +57,7 @@ pub fn plan_without_and_with(settings: Settings, limit: Int) -> (Answer, Answer)
       })
   }
 
-  claim if succeeds and result.0 is :planned(unlimited) and result.1 is :too_low(least) {
+  claim if result.0 is :planned(unlimited) and result.1 is :refused(:limit_too_low(least)) {
     least <= unlimited.need and any worker in 0..settings.workers {
       least <= records_if_hashed(tallies.entry_list(), settings.workers, settings.seed, worker)
     }
@@ -73,27 +71,15 @@ pub fn plan_without_and_with(settings: Settings, limit: Int) -> (Answer, Answer)
 pub fn plan_by_default_and_finely(settings: Settings, limit: Int) -> (Answer, Answer) {
   require settings.heavy_threshold is none
 
-  claim if succeeds and result.0 is :too_low(least) {
-    result.1 is :too_low(fine_least) and least <= fine_least
+  claim if result.0 is :refused(:limit_too_low(least)) {
+    result.1 is :refused(:limit_too_low(fine_least)) and least <= fine_least
   }
 
   (settings.answer(limit), Settings { ..settings, heavy_threshold: 1 }.answer(limit))
 }
 
-pub type Reply = planned(Plan) | refused(PlanError)
-
-fn Settings.reply(self, limit: Int?, earlier_routing: Routing?) -> Reply {
-  made = skewjoin.plan(
-    @counts, @workers, @copy_cost, @heavy_threshold, @seed, limit, @senders, earlier_routing,
-  ) catch problem {
-    return :refused(problem)
-  }
-
-  :planned(made)
-}
-
 // How a plan with an earlier routing, or its refusal, compares with the fresh one.
-pub fn plan_fresh_and_again(settings: Settings, limit: Int?, earlier: Routing) -> (Reply, Reply) {
+pub fn plan_fresh_and_again(settings: Settings, limit: Int?, earlier: Routing) -> (Answer, Answer) {
   claim if result.0 is :refused(problem) and problem is not :limit_too_low(_) {
     result.1 is :refused(again) and again == problem
   }
@@ -126,7 +112,7 @@ pub fn plan_fresh_and_again(settings: Settings, limit: Int?, earlier: Routing) -
     )
   }
 
-  (settings.reply(limit, none), settings.reply(limit, earlier))
+  (settings.answer(limit), settings.answer(limit, earlier))
 }
 
 // What an earlier routing does for a limit that's too low for any fresh plan.
@@ -141,13 +127,14 @@ pub fn refuse_fresh_and_try_earlier(
   spec can_reuse =
     is_reusable(earlier, counts, settings.workers, settings.copy_cost, threshold, settings.seed)
 
-  claim if succeeds and result.0 is :too_low(_) and result.1 is :planned(kept) {
+  claim if result.0 is :refused(:limit_too_low(_)) and result.1 is :planned(kept) {
     can_reuse and kept.kept_earlier_routing and kept.heavy_threshold == threshold
   }
 
   // The least limit is the lower of the fresh one and a reusable routing's need. So one that fits
   // is never refused.
-  claim if succeeds and result.0 is :too_low(fresh_least) and result.1 is :too_low(least) {
+  claim if result.0 is :refused(:limit_too_low(fresh_least))
+      and result.1 is :refused(:limit_too_low(least)) {
     fits_least = every worker in 0..earlier.workers {
       worker_need(earlier, keys, settings.senders, worker) <= least
     }

@@ -45,17 +45,12 @@ pub data Outcome { plan: Plan, inboxes: List<List<Record>>, hashed_inboxes: List
 
 // Plans a join and sends its records. Then it sends them again with no grids, for comparison.
 pub fn plan_and_send(
-  counts: Counts,
-  records: [Record],
-  workers: Int,
-  copy_cost: Int,
-  heavy_threshold: Int?,
-  seed: u64,
-  record_limit: Int?,
-  senders: Int,
+  settings: Settings,
+  limit: Int?,
   earlier_routing: Routing?,
+  records: [Record],
 ) -> Outcome {
-  proved require are_exact(counts, records)
+  proved require are_exact(settings.counts, records)
 
   // Each worker gets the records, pairs and load that were predicted.
   claim if succeeds { result.plan.forecast.workers.size == result.inboxes.size }
@@ -65,7 +60,7 @@ pub fn plan_and_send(
       predicted.received.left == inbox.count(record => record.side is :left)
         and predicted.received.right == inbox.count(record => record.side is :right)
         and predicted.pairs == pairs_in(inbox)
-        and predicted.load == load_of(inbox, copy_cost)
+        and predicted.load == load_of(inbox, settings.copy_cost)
     }
   }
 
@@ -75,22 +70,23 @@ pub fn plan_and_send(
   }
 
   claim if succeeds {
-    is_peak(result.plan.peak_load_if_hashed, result.hashed_inboxes, copy_cost)
+    is_peak(result.plan.peak_load_if_hashed, result.hashed_inboxes, settings.copy_cost)
   }
 
   claim if succeeds {
-    is_peak(result.plan.forecast.peak_load(), result.inboxes, copy_cost)
+    is_peak(result.plan.forecast.peak_load(), result.inboxes, settings.copy_cost)
   }
 
   // No worker is busier than plain hashing would have made the busiest, unless hashing doesn't fit.
   claim if succeeds
-      and (every inbox in result.hashed_inboxes { inbox.size <= (record_limit else inbox.size) }) {
-    every inbox in result.inboxes { load_of(inbox, copy_cost) <= result.plan.peak_load_if_hashed }
+      and (every inbox in result.hashed_inboxes { inbox.size <= (limit else inbox.size) }) {
+    every inbox in result.inboxes {
+      load_of(inbox, settings.copy_cost) <= result.plan.peak_load_if_hashed
+    }
   }
 
-  plan = skewjoin.plan(
-    counts, workers, copy_cost, heavy_threshold, seed, record_limit, senders, earlier_routing,
-  )
+  Settings { counts, workers, copy_cost, seed, .. } = settings
+  plan = settings.plan(limit, earlier_routing)
 
   // The forecast adds up its copies by key, and the claim by record.
   proof copies_by_key(plan.routing, counts, records, :left)
@@ -236,11 +232,8 @@ pub fn plan_and_gather(
   claim if succeeds { result.1.size <= result.0.need }
   claim if succeeds and limit is some(most) { result.1.size <= most }
 
-  Settings { counts, workers, copy_cost, heavy_threshold, seed, senders } = settings
-  plan = skewjoin.plan(
-    counts, workers, copy_cost, heavy_threshold, seed, limit, senders, earlier_routing,
-  )
+  plan = settings.plan(limit, earlier_routing)
   inbox = gather(plan.routing, shards, worker)
-  proof inbox_is_within_need(inbox, plan.routing, counts, shards, worker)
+  proof inbox_is_within_need(inbox, plan.routing, settings.counts, shards, worker)
   (plan, inbox)
 }

@@ -2,6 +2,7 @@
 
 import ./counts { Counts }
 import ./helpers { KeyNumber, Workers, least_limit, numbered_counts }
+import ./models { load_of }
 import ./refusals { checked_join }
 
 fn join_of(counts: Counts, workers: Int, copy_cost: Int, seed: u64) -> Join {
@@ -31,7 +32,7 @@ test "the threshold is the highest that makes every key with many records heavy"
   for _, key in counts.tallies {
     records = key.left + key.right
     if least < unlimited.need and records > 0 and records * 64 * workers >= all_records {
-      expected = min(expected, key.left * key.right + records * (1 + Int(copy_cost)))
+      expected = min(expected, load_of(key, copy_cost))
     }
   }
 

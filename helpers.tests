@@ -1,3 +1,5 @@
+// What the tests draw, and the counts that they plan for. The slow models are in models.tests.
+
 import ./counts { Count, Counts }
 import ./join { Plan }
 import ./refusals { PlanError }
@@ -5,6 +7,10 @@ import ./refusals { PlanError }
 // With few keys, generated rows often share one.
 pub type KeyNumber = Int where 0 <= it <= 11
 pub type Workers = Int where 1 <= it <= 20
+pub type ManyWorkers = Int where 1 <= it <= 60
+pub type FewSenders = Int where 1 <= it <= 6
+pub type ManySenders = Int where 1 <= it <= 40
+pub type AnySenders = Int where 1 <= it <= 1_000_000
 
 // Each row has a key, and its counts on the left and the right.
 pub fn counts_of(rows: [(Str, Int, Int)]) -> Counts {
@@ -68,18 +74,4 @@ pub fn counts_that_fit(rows: [(Count, Count)], copy_cost: Count) -> Counts {
 pub fn least_limit(call: fn() -> Plan fails PlanError) -> Int? {
   _ = call() catch :limit_too_low(least) { return least }
   none
-}
-
-// Returns every list of `size` different workers.
-pub fn arrangements(workers: Int, size: Int) -> List<List<Int>> {
-  if size == 0 { return [[]] }
-
-  var all = List<List<Int>>()
-  for start in arrangements(workers, size - 1) {
-    for worker in 0..workers {
-      if not start.has(worker) { all.push(start + [worker]) }
-    }
-  }
-
-  all
 }

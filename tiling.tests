@@ -1,3 +1,5 @@
+import ./models { load_of }
+
 test "a key within the cap isn't cut" {
   expect choose_shape(Tally { left: 10, right: 10 }, 140, 8, 1) == Shape { rows: 1, columns: 1 }
 }
@@ -29,8 +31,8 @@ test "no other shape meets the cap with fewer copies" (
   var ranks = Map<(Int, Int), (Int, Int)>()
   for rows in 1..=workers {
     for columns in 1..=workers / rows {
-      (height, width) = (left.ceil_div(rows), right.ceil_div(columns))
-      excess = max(height * width + (height + width) * (1 + copy_cost) - Int(tile_cap) * 8, 0)
+      tile = Tally { left: left.ceil_div(rows), right: right.ceil_div(columns) }
+      excess = max(load_of(tile, copy_cost) - Int(tile_cap) * 8, 0)
       ranks[(rows, columns)] = (excess, left * (columns - 1) + right * (rows - 1))
     }
   }
@@ -52,8 +54,8 @@ test "no other shape fits the workers' room with fewer tiles, or with as few and
   var ranks = Map<(Int, Int), (Int, Int)>()
   for rows in 1..=rooms.size {
     for columns in 1..=rooms.size / rows {
-      (height, width) = (left.ceil_div(rows), right.ceil_div(columns))
-      tile_load = height * width + (height + width) * (1 + copy_cost)
+      tile = Tally { left: left.ceil_div(rows), right: right.ceil_div(columns) }
+      tile_load = load_of(tile, copy_cost)
       if rooms.count(room => room >= tile_load) >= rows * columns {
         ranks[(rows, columns)] = (rows * columns, left * (columns - 1) + right * (rows - 1))
       }

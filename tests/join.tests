@@ -6,11 +6,10 @@ import skewjoin {
   Assignment, Counts, Receiver, Router, Routing, SendersUnfinished, Side, Summary, Tally,
   UnknownSender, plan,
 }
-import ../helpers { KeyNumber, Workers, counts_of, least_limit, numbered_counts }
+import ../helpers { FewSenders, KeyNumber, Workers, counts_of, least_limit, numbered_counts }
 
 data Record { id: Int, side: Side, key: Text }
 
-type Senders = Int where 1 <= it <= 3
 type Few = Int where 0 <= it <= 5
 
 // Each row is a key, and how many more records it has on the left and on the right.
@@ -37,7 +36,7 @@ fn exact_counts(records: [Record]) -> Counts {
 data Delivery { inboxes: List<List<Record>>, summaries: List<Summary> }
 
 // The senders take turns, so that they're all active at once.
-fn shuffle(routing: Routing, records: [Record], senders: Senders) -> Delivery {
+fn shuffle(routing: Routing, records: [Record], senders: FewSenders) -> Delivery {
   var routers = List.filled_by(senders, sender => Router.new(routing, sender))
   var inboxes = List.filled(routing.workers, List<Record>())
   for record in records {
@@ -73,7 +72,7 @@ test "every pair meets once, whether the counts are right, wrong or missing" (
   rows: Rows,
   guesses: List<(KeyNumber, u8, u8)>?,
   workers: Workers,
-  senders: Senders,
+  senders: FewSenders,
   copy_cost: Few,
   seed: u64,
 ) {
@@ -232,7 +231,7 @@ test "however many senders have equal shares, a tile is off by at most 3 records
 }
 
 // Checks that the workers report each unmatched key and record once between them, and no others.
-fn expect_unmatched_once(routing: Routing, records: [Record], senders: Senders) {
+fn expect_unmatched_once(routing: Routing, records: [Record], senders: FewSenders) {
   delivery = shuffle(routing, records, senders)
   var keys = List<(Side, List<u8>)>(), ids = List<Int>()
   for worker, inbox in delivery.inboxes {
@@ -261,7 +260,7 @@ test "what's unmatched is reported once, whether the counts are right, wrong or 
   rows: Rows,
   guesses: List<(KeyNumber, u8, u8)>?,
   workers: Workers,
-  senders: Senders,
+  senders: FewSenders,
 ) {
   records = records_of(rows)
   counts = guesses.map(guess => numbered_counts(guess)) else exact_counts(records)
@@ -366,7 +365,7 @@ test "if the counts are wrong, a worker gets more than the limit, and no record 
 test "under the least limit or one just above, the whole join is right and keeps within it" (
   rows: Rows,
   workers: Workers,
-  senders: Senders,
+  senders: FewSenders,
   copy_cost: Few,
   extra: Few,
 ) {

@@ -4,9 +4,8 @@ import json
 import skewjoin {
   Assignment, Count, Counts, Forecast, Grid, Plan, PlanError, Routing, Side, Tally, plan,
 }
-import ../helpers { KeyNumber, Workers, counts_that_fit, least_limit, numbered_counts }
-
-type Senders = Int where 1 <= it <= 6
+import ../helpers { FewSenders, KeyNumber, Workers, counts_that_fit, least_limit, numbered_counts }
+import ../models { load_of, need_of }
 
 // Routes each counted record, and adds up what the workers get.
 fn measure(routing: Routing, counts: Counts, copy_cost: Int) -> Forecast {
@@ -21,7 +20,7 @@ fn measure(routing: Routing, counts: Counts, copy_cost: Int) -> Forecast {
       worker.received.left += left[at]
       worker.received.right += right[at]
       worker.pairs += left[at] * right[at]
-      worker.load += left[at] * right[at] + (left[at] + right[at]) * (1 + copy_cost)
+      worker.load += load_of(Tally { left: left[at], right: right[at] }, copy_cost)
     }
   }
 
@@ -37,29 +36,13 @@ fn deal(routing: Routing, side: Side, key: [u8], records: Int) -> List<Int> {
   received
 }
 
-fn need_of(routing: Routing, forecast: Forecast, senders: Int) -> Int {
-  var needs = forecast.workers.map(worker => worker.received.left + worker.received.right)
-  for _, grid in routing.grids {
-    for worker in grid.tiles.flat_map(row => row) {
-      if senders > 1 and grid.rows() > 1 { needs[worker] += senders }
-      if senders > 1 and grid.columns() > 1 { needs[worker] += senders }
-    }
-  }
-
-  needs.max() else 0
-}
-
 fn copied_keys(routing: Routing) -> List<List<u8>> {
   routing.grids.keys().filter(key => Side.all.any(side => routing.route(side, key, 0).size > 1))
 }
 
-fn whole_load(records: Tally, copy_cost: Int) -> Int {
-  records.left * records.right + (records.left + records.right) * (1 + copy_cost)
-}
-
 fn copies_light_key(routing: Routing, counts: Counts, copy_cost: Int, threshold: Int) -> Bool {
   copied_keys(routing).any(key => {
-    not counts.tallies.has(key) or whole_load(counts.of(key), copy_cost) < threshold
+    not counts.tallies.has(key) or load_of(counts.of(key), copy_cost) < threshold
   })
 }
 
@@ -84,7 +67,7 @@ fn expected_plan(
 
   var heavy_threshold = fresh.heavy_threshold
   for key in copied_keys(earlier) {
-    load = whole_load(counts.of(key), copy_cost)
+    load = load_of(counts.of(key), copy_cost)
     if given is none and load * 100 >= fresh.heavy_threshold * 90 {
       heavy_threshold = min(heavy_threshold, load)
     }
@@ -162,7 +145,7 @@ test "as the counts drift, the earlier routing is kept just when the model keeps
   copy_cost: u8,
   threshold: u16?,
   seed: u64,
-  senders: Senders,
+  senders: FewSenders,
 ) {
   given = threshold.map(load => Int(load))
   earlier =
@@ -177,7 +160,7 @@ test "so is the tightest of several routings for nearby counts, which may beat a
   copy_cost: u8,
   threshold: u8?,
   seed: u64,
-  senders: Senders,
+  senders: FewSenders,
 ) {
   counts = numbered_counts(rows.first_items(4))
   routings = List.filled_by(8, extra => {
@@ -196,7 +179,7 @@ test "so is an even routing whose cut keys are on either side of the default thr
   offsets: List<Offset>,
   scale: u8,
   is_given: Bool,
-  senders: Senders,
+  senders: FewSenders,
 ) {
   // With 2 workers and free copies, the default threshold is 1/128 of the records.
   threshold = Int(scale) + 1
@@ -217,7 +200,7 @@ test "any plan's routing is kept if nothing has changed, and is safe to give for
   workers: Workers,
   copy_cost: Count,
   threshold: Count?,
-  senders: Senders,
+  senders: FewSenders,
 ) {
   counts = counts_that_fit(rows, copy_cost)
   least = least_limit(() => plan(counts, workers, copy_cost, threshold, 0, 0, senders))

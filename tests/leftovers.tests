@@ -2,7 +2,8 @@
 
 import random
 import skewjoin { Counts, Side, Tally, plan }
-import ../helpers { alike_counts }
+import ../helpers { ManyWorkers, alike_counts }
+import ../models { load_of }
 
 test "a key that's left over is shared out" {
   (keys, size, workers, copy_cost, allowed) = each(
@@ -57,7 +58,7 @@ fn plain_peak_and_need(
   workers: Int,
   copy_cost: Int,
 ) -> (Int, Int) {
-  whole_load = keys / workers * load_of(left, right, copy_cost)
+  whole_load = keys / workers * load_of(Tally { left, right }, copy_cost)
   whole_need = keys / workers * (left + right)
   if keys % workers == 0 { return (whole_load, whole_need) }
 
@@ -66,16 +67,12 @@ fn plain_peak_and_need(
   for rows in 1..=group {
     for columns in 1..=group / rows {
       (height, width) = (left.ceil_div(rows), right.ceil_div(columns))
-      tile = (load_of(height, width, copy_cost), height + width)
+      tile = (load_of(Tally { left: height, right: width }, copy_cost), height + width)
       if tile < lightest { lightest = tile }
     }
   }
 
   (whole_load + lightest.0, whole_need + lightest.1)
-}
-
-fn load_of(left: Int, right: Int, copy_cost: Int) -> Int {
-  left * right + (left + right) * (1 + copy_cost)
 }
 
 test plain_peak {
@@ -85,14 +82,13 @@ test plain_peak {
   9, 100, 100, 8, 100        => 39_025
 }
 
-type Workers = Int where 1 <= it <= 60
 type Keys = Int where 0 <= it <= 200
 
 test "with heavy keys that are alike, the peak is at most 5% above the plain plan's" (
   keys: Keys,
   left: u16,
   right: u16,
-  workers: Workers,
+  workers: ManyWorkers,
   copy_cost: u32,
   seed: u64,
 ) {
@@ -122,7 +118,7 @@ test "a limit from 5% above the plain plan's need is planned, within 5% of its p
   keys: Keys,
   left: u16,
   right: u16,
-  workers: Workers,
+  workers: ManyWorkers,
   copy_cost: u16,
   extra_percent: u8,
   seed: u64,
@@ -153,7 +149,7 @@ test "the fresh peak for alike keys leaves room for any earlier routing that's k
   keys: Keys,
   left: u16,
   right: u16,
-  workers: Workers,
+  workers: ManyWorkers,
   copy_cost: u16,
   extra_percent: u8?,
   seed: u64,
@@ -168,7 +164,7 @@ test "the fresh peak for alike keys leaves room for any earlier routing that's k
 test "smaller keys do no worse than the plain plan, and light keys add only their own peak" (
   keys: Keys,
   light_keys: u8,
-  workers: Workers,
+  workers: ManyWorkers,
   copy_cost: u16,
   spread: u8,
   seed: u64,
@@ -185,7 +181,7 @@ test "smaller keys do no worse than the plain plan, and light keys add only thei
     }
   }
 
-  made = plan(counts, workers, copy_cost, load_of(100, 100, copy_cost), seed)
+  made = plan(counts, workers, copy_cost, load_of(Tally { left: 100, right: 100 }, copy_cost), seed)
   expect made.forecast.peak_load() * 100
     <= (plain_peak(keys, 1000, 1000, workers, copy_cost) + light_peak) * 105
 }

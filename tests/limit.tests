@@ -2,8 +2,8 @@
 
 import skewjoin { Count, Counts, PlanError, plan }
 import ../helpers {
-  KeyNumber, Workers, alike_counts, counts_of, counts_that_fit, least_limit, numbered_counts,
-  zipf_counts,
+  AnySenders, KeyNumber, ManySenders, Workers, alike_counts, counts_of, counts_that_fit,
+  least_limit, numbered_counts, zipf_counts,
 }
 
 fn flooded_counts() -> Counts {
@@ -72,8 +72,6 @@ expect "{PlanError.negative_limit}" == "the limit on a worker's records can't be
 expect "{PlanError.limit_too_low(502_513)}"
   == "the limit on a worker's records must be at least 502,513"
 
-type Senders = Int where 1 <= it <= 40
-type AnySenders = Int where 1 <= it <= 1_000_000
 type Percent = Int where 0 <= it <= 100
 
 test "every limit from the least up is kept, and every lower one is refused" (
@@ -82,7 +80,7 @@ test "every limit from the least up is kept, and every lower one is refused" (
   copy_cost: u8,
   threshold: u16?,
   seed: u64,
-  senders: Senders,
+  senders: ManySenders,
   percent: Percent,
 ) {
   counts = numbered_counts(rows)
@@ -219,7 +217,7 @@ test "however many light keys there are, no limit is refused that a threshold of
   workers: Workers,
   copy_cost: u8,
   seed: u64,
-  senders: Senders,
+  senders: ManySenders,
 ) {
   var counts = alike_counts(64 * workers + extra_keys, light.0, light.1)
   for (number, left, right) in rows.first_items(3) {

@@ -1,7 +1,10 @@
 // Every plan says how many records a worker must have room for.
 
 import skewjoin { Counts, Plan, PlanError, Router, Side, plan }
-import ../helpers { KeyNumber, Workers, alike_counts, counts_of, numbered_counts, zipf_counts }
+import ../helpers {
+  FewSenders, KeyNumber, Workers, alike_counts, counts_of, numbered_counts, zipf_counts,
+}
+import ../models { need_of }
 
 test "with one sender, the need is the most records that a worker is forecast to get" {
   flooded = plan(counts_of([("hot", 100_000, 100_000), ("null", 100_000_000, 0)]), 200, 1)
@@ -39,32 +42,21 @@ test "a number of senders outside 1 to 1,000,000 is refused, after the older ref
 
 expect "{PlanError.senders_out_of_range}" == "a join must have 1 to 1,000,000 senders"
 
-type Senders = Int where 1 <= it <= 6
-
 test "the number of senders changes only the need" (
   rows: List<(KeyNumber, u8, u8)>,
   workers: Workers,
-  senders: Senders,
+  senders: FewSenders,
 ) {
   alone = plan(numbered_counts(rows), workers, 1)
   several = plan(numbered_counts(rows), workers, 1, senders: senders)
   expect Plan { ..several, need: alone.need } == alone
-
-  var needs = alone.forecast.workers.map(worker => worker.received.left + worker.received.right)
-  for _, grid in alone.routing.grids {
-    for worker in grid.tiles.flat_map(row => row) {
-      if senders > 1 and grid.rows() > 1 { needs[worker] += senders }
-      if senders > 1 and grid.columns() > 1 { needs[worker] += senders }
-    }
-  }
-
-  expect needs.max() == several.need
+  expect several.need == need_of(alone.routing, alone.forecast, senders)
 }
 
 test "however the records are divided among the senders, no worker gets more than the need" (
   shares: List<(u8, (KeyNumber, u8, u8))>,
   workers: Workers,
-  senders: Senders,
+  senders: FewSenders,
 ) {
   made = plan(numbered_counts(shares.map(share => share.1)), workers, 1, senders: senders)
   var routers = List.filled_by(senders, sender => Router.new(made.routing, sender))

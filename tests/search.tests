@@ -2,38 +2,8 @@
 
 import random
 import skewjoin { Counts, Tally, plan }
-import ../helpers { arrangements, least_limit }
-
-data Used { load: Int = 0, records: Int = 0 }
-
-// The slow model. It returns the peak and the need of every way to cut and place the keys.
-fn every_outcome(keys: [Tally], workers: [Used], copy_cost: Int) -> List<Used> {
-  key = keys.first() else return [
-    Used {
-      load: workers.map(used => used.load).max() else 0,
-      records: workers.map(used => used.records).max() else 0,
-    },
-  ]
-
-  var outcomes = List<Used>()
-  for rows in 1..=workers.size {
-    for columns in 1..=workers.size / rows {
-      for chosen in arrangements(workers.size, rows * columns) {
-        var after = copy workers
-        for tile, worker in chosen {
-          height = (key.left + tile / columns) / rows
-          width = (key.right + tile % columns) / columns
-          after[worker].load += height * width + (height + width) * (1 + copy_cost)
-          after[worker].records += height + width
-        }
-
-        outcomes.append(every_outcome(keys[1..], after, copy_cost))
-      }
-    }
-  }
-
-  outcomes
-}
+import ../helpers { least_limit }
+import ../models { Used, every_outcome }
 
 test "on nine small joins in ten, the least limit and the peak are within 5% of the best possible" {
   (workers, key_count) = each((2, 4), (3, 2), (4, 2))

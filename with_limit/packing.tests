@@ -1,4 +1,6 @@
 import ../grid { Grid }
+import ../helpers { FewSenders }
+import ../models { load_of }
 
 const idle = [Usage {}; 9]
 
@@ -36,13 +38,11 @@ test "nothing fits if the light keys are over the budget" {
   expect packer.pack(each(Usage { load: 4, need: 5 }, Usage { load: 5, need: 4 })) is none
 }
 
-type Senders = Int where 1 <= it <= 5
-
 test "a packing puts no worker over its budget, and gives its true peak" (
   keys: List<(u8, u8)>,
   start: [(u8, u8); 9],
   copy_cost: u8,
-  senders: Senders,
+  senders: FewSenders,
   extra_percents: (u8, u8),
 ) {
   heavy = keys.map(((left, right)) => Tally { left, right })
@@ -63,7 +63,7 @@ test "a packing puts no worker over its budget, and gives its true peak" (
       for column, worker in workers {
         height = (records.left + rows - 1 - row) / rows
         width = (records.right + columns - 1 - column) / columns
-        loads[worker] += height * width + (height + width) * (1 + Int(copy_cost))
+        loads[worker] += load_of(Tally { left: height, right: width }, copy_cost)
         needs[worker] += height + width
         if senders > 1 {
           needs[worker] += senders * [rows, columns].count(parts => parts > 1)

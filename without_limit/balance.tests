@@ -1,5 +1,5 @@
 import random
-import ../helpers { arrangements }
+import ../models { Used, every_outcome }
 import ../work { Shape }
 
 fn tile_counts(placement: Placement) -> List<Int> {
@@ -43,28 +43,6 @@ test "a key is cut only if leaving it whole would be more than 1% over the avera
   expect balance([Tally { left: 10_101 }, Tally { left: 9899 }], [0, 0], 0).peak_load <= 10_100
 }
 
-// The slow model. It returns the lowest peak of any way to cut and place the keys.
-fn best_peak(heavy: [Tally], loads: [Int], copy_cost: Int) -> Int {
-  records = heavy.first() else return loads.max() else 0
-  var best = Int.max_value()
-  for rows in 1..=loads.size {
-    for columns in 1..=loads.size / rows {
-      for workers in arrangements(loads.size, rows * columns) {
-        var after = copy loads
-        for tile, worker in workers {
-          height = (records.left + tile / columns) / rows
-          width = (records.right + tile % columns) / columns
-          after[worker] += height * width + (height + width) * (1 + copy_cost)
-        }
-
-        best = min(best, best_peak(heavy[1..], after, copy_cost))
-      }
-    }
-  }
-
-  best
-}
-
 test "on small joins, the peak is within a quarter of the best possible" {
   var rng = random.new(each(0..100))
   (workers, keys) = each((2, 4), (3, 3), (4, 2))
@@ -72,6 +50,7 @@ test "on small joins, the peak is within a quarter of the best possible" {
   hashed_loads = List.filled_by(workers, _ => rng.below(500))
   copy_cost = rng.below(10).pow(3)
 
-  best = best_peak(heavy, hashed_loads, copy_cost)
+  outcomes = every_outcome(heavy, hashed_loads.map(load => Used { load }), copy_cost)
+  best = try outcomes.map(outcome => outcome.load).min()
   expect best <= balance(heavy, hashed_loads, copy_cost).peak_load <= best + best / 4
 }

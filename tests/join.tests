@@ -3,12 +3,11 @@
 import sim
 import tasks
 import skewjoin {
-  Assignment, Counts, Receiver, Router, Routing, SendersUnfinished, Side, Summary, Tally,
-  UnknownSender, plan,
+  Assignment, Counts, Receiver, Router, Routing, SendersUnfinished, Side, Tally, UnknownSender,
+  plan,
 }
 import ../helpers { FewSenders, KeyNumber, Workers, counts_of, least_limit, numbered_counts }
-
-data Record { id: Int, side: Side, key: Text }
+import ./dealing { Record, deal, records_with, tally }
 
 type Few = Int where 0 <= it <= 5
 
@@ -18,10 +17,7 @@ type Rows = List<(KeyNumber, Few, Few)>
 fn records_of(rows: Rows) -> List<Record> {
   var records = List<Record>()
   for (number, left, right) in rows.first_items(40) {
-    for at in 0..left + right {
-      side: Side = if at < left { :left } else { :right }
-      records.push(Record { id: records.size, side, key: "key {number}" })
-    }
+    records.append(records_with("key {number}", Tally { left, right }, records.size))
   }
 
   records
@@ -33,21 +29,25 @@ fn exact_counts(records: [Record]) -> Counts {
   counts
 }
 
-data Delivery { inboxes: List<List<Record>>, summaries: List<Summary> }
+// Gives each sender in turn the next record.
+fn even_shards(records: [Record], senders: FewSenders) -> List<List<Record>> {
+  List.filled_by(senders, sender => records.filter(record => record.id % senders == sender))
+}
 
-// The senders take turns, so that they're all active at once.
-fn shuffle(routing: Routing, records: [Record], senders: FewSenders) -> Delivery {
-  var routers = List.filled_by(senders, sender => Router.new(routing, sender))
-  var inboxes = List.filled(routing.workers, List<Record>())
-  for record in records {
-    for worker in routers[record.id % senders].route(record.side, record.key) {
-      inboxes[worker].push(record)
-    }
+// Gives each sender its share of the key "hot".
+fn hot_shards(shares: [Tally]) -> List<List<Record>> {
+  var shards = List<List<Record>>()
+  for share in shares {
+    shards.push(records_with("hot", share, shards.sum(shard => shard.size)))
   }
 
-  var summaries = List<Summary>()
-  for router in take routers { summaries.push(router.finish()) }
-  Delivery { inboxes, summaries }
+  shards
+}
+
+// What a worker really has to do with these records.
+fn assignment_of(inbox: [Record], copy_cost: Int) -> Assignment {
+  pairs = nested_loop_join(inbox).size
+  Assignment { received: tally(inbox), pairs, load: pairs + inbox.size * (1 + copy_cost) }
 }
 
 fn nested_loop_join(records: [Record]) -> List<(Int, Int)> {
@@ -61,13 +61,6 @@ fn nested_loop_join(records: [Record]) -> List<(Int, Int)> {
   pairs
 }
 
-fn tally(records: [Record]) -> Tally {
-  Tally {
-    left: records.count(record => record.side == :left),
-    right: records.count(record => record.side == :right),
-  }
-}
-
 test "every pair meets once, whether the counts are right, wrong or missing" (
   rows: Rows,
   guesses: List<(KeyNumber, u8, u8)>?,
@@ -78,7 +71,8 @@ test "every pair meets once, whether the counts are right, wrong or missing" (
 ) {
   records = records_of(rows)
   counts = guesses.map(guess => numbered_counts(guess)) else exact_counts(records)
-  inboxes = shuffle(plan(counts, workers, copy_cost, seed: seed).routing, records, senders).inboxes
+  routing = plan(counts, workers, copy_cost, seed: seed).routing
+  inboxes = deal(routing, even_shards(records, senders)).inboxes
   expect inboxes.flat_map(inbox => nested_loop_join(inbox)).sorted() == nested_loop_join(records)
 }
 
@@ -90,38 +84,30 @@ test "with exact counts and one sender, the forecast is what happens" (
 ) {
   records = records_of(rows)
   made = plan(exact_counts(records), workers, copy_cost, threshold.map(given => Int(given)))
-  inboxes = shuffle(made.routing, records, 1).inboxes
-  for worker, inbox in inboxes {
-    pairs = nested_loop_join(inbox).size
-    load = pairs + inbox.size * (1 + copy_cost)
-    expect made.forecast.workers[worker] == Assignment { received: tally(inbox), pairs, load }
-  }
+  inboxes = deal(made.routing, [records]).inboxes
+  expect made.forecast.workers == inboxes.map(inbox => assignment_of(inbox, copy_cost))
 
   (delivered, sent) = (tally(inboxes.flat_map(inbox => inbox)), tally(records))
   expect made.forecast.copies
     == Tally { left: delivered.left - sent.left, right: delivered.right - sent.right }
 
-  unplanned = shuffle(plan(Counts.new(), workers, copy_cost).routing, records, 1).inboxes
-  expect unplanned.map(inbox => nested_loop_join(inbox).size + inbox.size * (1 + copy_cost)).max()
+  unplanned = deal(plan(Counts.new(), workers, copy_cost).routing, [records]).inboxes
+  expect unplanned.map(inbox => assignment_of(inbox, copy_cost).load).max()
     == made.peak_load_if_hashed
 }
 
 test "when a key that's left over is cut, every pair meets once and the loads are as forecast" {
   var records = List<Record>()
   for number in 0..9 {
-    for side in Side.all {
-      for _ in 0..100 {
-        records.push(Record { id: records.size, side, key: "key {number}" })
-      }
-    }
+    records.append(records_with("key {number}", Tally { left: 100, right: 100 }, records.size))
   }
 
   made = plan(exact_counts(records), 8, 100)
-  inboxes = shuffle(made.routing, records, 1).inboxes
+  inboxes = deal(made.routing, [records]).inboxes
   pairs = inboxes.flat_map(inbox => nested_loop_join(inbox))
   expect pairs.size == 90_000 and pairs.sorted() == nested_loop_join(records)
 
-  loads = inboxes.map(inbox => nested_loop_join(inbox).size + inbox.size * 101)
+  loads = inboxes.map(inbox => assignment_of(inbox, 100).load)
   expect loads == made.forecast.workers.map(worker => worker.load)
   expect loads.all(load => load <= 40_976)
 }
@@ -152,18 +138,11 @@ test "with several senders, a tile is off by at most a record on each side for e
   copy_cost: Few,
 ) {
   // Each sender has its own number of records on each side, and there's one key.
-  senders = shares.first_items(6)
-  made = plan(numbered_counts(senders.map(((left, right)) => (0, left, right))), workers, copy_cost)
+  senders = shares.first_items(6).map(((left, right)) => Tally { left, right })
+  shards = hot_shards(senders)
+  made = plan(counts_of(senders.map(share => ("hot", share.left, share.right))), workers, copy_cost)
 
-  var inboxes = List.filled(workers, List<Record>())
-  for sender, (left, right) in senders {
-    var router = Router.new(made.routing, sender)
-    for id in 0..Int(left) + right {
-      record = Record { id, side: if id < left { :left } else { :right }, key: "key 0" }
-      for worker in router.route(record.side, record.key) { inboxes[worker].push(record) }
-    }
-  }
-
+  inboxes = deal(made.routing, shards).inboxes
   for side in Side.all {
     predicted = made.forecast.workers.map(worker => worker.received.on(side))
     received = inboxes.map(inbox => tally(inbox).on(side))
@@ -178,33 +157,16 @@ test "with several senders, a tile is off by at most a record on each side for e
 
 test "senders with one record each still spread a heavy key" {
   routing = plan(counts_of([("hot", 8, 0)]), 4, 0).routing
-  var received = [0; 4]
-  for sender in 0..8 {
-    var router = Router.new(routing, sender)
-    for worker in router.route(:left, "hot") { received[worker] += 1 }
-  }
-
-  expect received == [2, 2, 2, 2]
-}
-
-// Returns how many records each worker gets, if every sender has `share` of the key "hot".
-fn received_from_senders(routing: Routing, side: Side, senders: Size, share: Int) -> List<Int> {
-  var received = List.filled(routing.workers, 0)
-  for sender in 0..senders {
-    var router = Router.new(routing, sender)
-    for _ in 0..share {
-      for worker in router.route(side, "hot") { received[worker] += 1 }
-    }
-  }
-
-  received
+  inboxes = deal(routing, hot_shards(List.filled(8, Tally { left: 1 }))).inboxes
+  expect inboxes.map(inbox => inbox.size) == [2, 2, 2, 2]
 }
 
 test "a hundred senders share a heavy key among a thousand workers" {
   made = plan(counts_of([("hot", 10_000, 0)]), 1000, 10)
   expect made.forecast.workers.all(worker => worker.received.left == 10)
 
-  received = received_from_senders(made.routing, :left, senders: 100, share: 100)
+  inboxes = deal(made.routing, hot_shards(List.filled(100, Tally { left: 100 }))).inboxes
+  received = inboxes.map(inbox => inbox.size)
   expect (received.max() else 0) <= 13
   expect (received.min() else 0) >= 7
 }
@@ -222,8 +184,9 @@ test "however many senders have equal shares, a tile is off by at most 3 records
   shares = Tally { left: left_share, right: right_share }
   counts = counts_of([("hot", senders * left_share, senders * right_share)])
   made = plan(counts, workers, copy_cost)
+  inboxes = deal(made.routing, hot_shards(List.filled(senders, shares))).inboxes
   for side in Side.all {
-    received = received_from_senders(made.routing, side, senders, shares.on(side))
+    received = inboxes.map(inbox => tally(inbox).on(side))
     for worker, predicted in made.forecast.workers {
       expect (received[worker] - predicted.received.on(side)).abs() <= 3
     }
@@ -232,7 +195,7 @@ test "however many senders have equal shares, a tile is off by at most 3 records
 
 // Checks that the workers report each unmatched key and record once between them, and no others.
 fn expect_unmatched_once(routing: Routing, records: [Record], senders: FewSenders) {
-  delivery = shuffle(routing, records, senders)
+  delivery = deal(routing, even_shards(records, senders))
   var keys = List<(Side, List<u8>)>(), ids = List<Int>()
   for worker, inbox in delivery.inboxes {
     var receiver = Receiver.new(routing, worker, senders)
@@ -307,25 +270,6 @@ test "a Receiver with no senders refuses a record, and so never calls a matched 
   expect Receiver.new(routing, 0, senders: 0).unmatched_keys(:left).is_empty()
 }
 
-// Sends `shares[sender]` records of the key "hot" from each sender.
-fn send_shares(routing: Routing, shares: [Tally]) -> List<List<Record>> {
-  var inboxes = List.filled(routing.workers, List<Record>()), id = 0
-  for sender, share in shares {
-    var router = Router.new(routing, sender)
-    for side in Side.all {
-      for _ in 0..share.on(side) {
-        for worker in router.route(side, "hot") {
-          inboxes[worker].push(Record { id, side, key: "hot" })
-        }
-
-        id += 1
-      }
-    }
-  }
-
-  inboxes
-}
-
 // Checks that there are this many pairs of the key "hot", and that none is found twice.
 fn expect_hot_pairs(inboxes: [List<Record>], pairs: Int) {
   records = inboxes.flat_map(inbox => inbox).filter(record => record.key == "hot")
@@ -344,19 +288,17 @@ fn expect_hot_pairs(inboxes: [List<Record>], pairs: Int) {
 test "ten senders with uneven shares keep within the limit, and every pair meets once" {
   made = plan(counts_of([("hot", 1000, 1000)]), 4, 2, record_limit: 1020, senders: 10)
   shares = List.filled(9, Tally { left: 3, right: 3 }) + [Tally { left: 973, right: 973 }]
-  inboxes = send_shares(made.routing, shares)
+  inboxes = deal(made.routing, hot_shards(shares)).inboxes
   expect inboxes.all(inbox => inbox.size <= 1020)
   expect_hot_pairs(inboxes, 1_000_000)
 }
 
 test "if the counts are wrong, a worker gets more than the limit, and no record is dropped" {
   routing = plan(counts_of([("hot", 1000, 1000)]), 4, 2, record_limit: 1000).routing
-  var records = List<Record>()
-  for (side, key, count) in [(Side.left, "hot", 1500), (:right, "hot", 1000), (:left, "new", 5)] {
-    for _ in 0..count { records.push(Record { id: records.size, side, key }) }
-  }
+  hot = records_with("hot", Tally { left: 1500, right: 1000 })
+  records = hot + records_with("new", Tally { left: 5 }, first_id: hot.size)
 
-  inboxes = shuffle(routing, records, 1).inboxes
+  inboxes = deal(routing, [records]).inboxes
   expect inboxes.any(inbox => inbox.size > 1000)
   expect_hot_pairs(inboxes, 1_500_000)
   expect_unmatched_once(routing, records, 1)
@@ -375,16 +317,13 @@ test "under the least limit or one just above, the whole join is right and keeps
   limit = (least else 0) + extra
   made = plan(counts, workers, copy_cost, record_limit: limit, senders: senders)
 
-  inboxes = shuffle(made.routing, records, senders).inboxes
+  inboxes = deal(made.routing, even_shards(records, senders)).inboxes
   expect inboxes.all(inbox => inbox.size <= made.need <= limit)
   expect inboxes.flat_map(inbox => nested_loop_join(inbox)).sorted() == nested_loop_join(records)
   expect_unmatched_once(made.routing, records, senders)
 
-  for worker, inbox in shuffle(made.routing, records, 1).inboxes {
-    pairs = nested_loop_join(inbox).size
-    load = pairs + inbox.size * (1 + copy_cost)
-    expect made.forecast.workers[worker] == Assignment { received: tally(inbox), pairs, load }
-  }
+  from_one_sender = deal(made.routing, [records]).inboxes
+  expect made.forecast.workers == from_one_sender.map(inbox => assignment_of(inbox, copy_cost))
 }
 
 test "under a kept routing, the workers get the new forecast's records, and every pair meets once" {
@@ -392,7 +331,7 @@ test "under a kept routing, the workers get the new forecast's records, and ever
   kept = plan(counts_of([("hot", 4000, 250)]), 4, 2, earlier_routing: earlier)
   expect kept.kept_earlier_routing
 
-  inboxes = send_shares(kept.routing, [Tally { left: 4000, right: 250 }])
+  inboxes = deal(kept.routing, hot_shards([Tally { left: 4000, right: 250 }])).inboxes
   expect inboxes.map(inbox => tally(inbox)) == List.filled(4, Tally { left: 2000, right: 125 })
   expect inboxes.map(inbox => tally(inbox)) == kept.forecast.workers.map(worker => worker.received)
   expect_hot_pairs(inboxes, 1_000_000)

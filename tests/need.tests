@@ -1,10 +1,11 @@
 // Every plan says how many records a worker must have room for.
 
-import skewjoin { Counts, Plan, PlanError, Router, Side, plan }
+import skewjoin { Counts, Plan, PlanError, Tally, plan }
 import ../helpers {
   FewSenders, KeyNumber, Workers, alike_counts, counts_of, numbered_counts, zipf_counts,
 }
 import ../models { need_of }
+import ./dealing { Record, deal, records_with }
 
 test "with one sender, the need is the most records that a worker is forecast to get" {
   flooded = plan(counts_of([("hot", 100_000, 100_000), ("null", 100_000_000, 0)]), 200, 1)
@@ -59,14 +60,10 @@ test "however the records are divided among the senders, no worker gets more tha
   senders: FewSenders,
 ) {
   made = plan(numbered_counts(shares.map(share => share.1)), workers, 1, senders: senders)
-  var routers = List.filled_by(senders, sender => Router.new(made.routing, sender))
-  var received = List.filled(workers, 0)
+  var shards = List.filled(senders, List<Record>())
   for (sender, (number, left, right)) in shares {
-    for at in 0..Int(left) + right {
-      side: Side = if at < left { :left } else { :right }
-      for worker in routers[sender % senders].route(side, "key {number}") { received[worker] += 1 }
-    }
+    shards[sender % senders].append(records_with("key {number}", Tally { left, right }))
   }
 
-  expect received.all(records => records <= made.need)
+  expect deal(made.routing, shards).inboxes.all(inbox => inbox.size <= made.need)
 }

@@ -3,27 +3,23 @@
 import codec
 import json
 import skewjoin {
-  ConflictingSummaries, Receiver, Router, Routing, SendersUnfinished, Side, Summary, Tally,
-  UnknownSender, plan,
+  ConflictingSummaries, Receiver, Routing, SendersUnfinished, Side, Summary, Tally, UnknownSender,
+  plan,
 }
 import ../helpers { counts_of }
+import ./dealing { Delivery, deal, records_with, tally }
 
 // One sender's join, before any worker has its summary. `lefts` has each worker's left records.
 data Join { receivers: List<Receiver>, lefts: List<Int>, summary: Summary }
 
 fn send_home(routing: Routing, records: Tally) -> Join {
-  var router = Router.new(routing, 0), lefts = List.filled(routing.workers, 0)
+  Delivery { inboxes, summaries } = deal(routing, [records_with("home", records)])
   var receivers = List.filled_by(routing.workers, worker => Receiver.new(routing, worker, 1))
-  for side in Side.all {
-    for _ in 0..records.on(side) {
-      for worker in router.route(side, "home") {
-        receivers[worker].add_record(side, "home")
-        lefts[worker] += Int(side is :left)
-      }
-    }
+  for worker, inbox in inboxes {
+    for record in inbox { receivers[worker].add_record(record.side, record.key) }
   }
 
-  Join { receivers, lefts, summary: router.finish() }
+  Join { receivers, lefts: inboxes.map(inbox => tally(inbox).left), summary: summaries[0] }
 }
 
 // It cuts "home" 4 by 1.

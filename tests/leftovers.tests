@@ -96,7 +96,7 @@ test "with heavy keys that are alike, the peak is at most 5% above the plain pla
   expect made.forecast.peak_load() * 100 <= plain_peak(keys, left, right, workers, copy_cost) * 105
 }
 
-test "that holds for any number left over, even if the keys are tiny, lopsided or one-sided" {
+test "tiny, lopsided or one-sided keys are within 5% of the plain plan, with any left over" {
   (left, right) = each((1, 1), (3, 2), (1, 50), (0, 7), (7, 0), (100, 100), (5000, 30))
   copy_cost = each(0, 30, 10_000)
   for workers in [1, 2, 3, 7, 12] {
@@ -131,7 +131,7 @@ test "a limit from 5% above the plain plan's need is planned, within 5% of its p
   }
 }
 
-test "that limit is enough for any number left over, even if the keys are tiny or lopsided" {
+test "5% over the plain plan's need is enough for tiny or lopsided keys, with any left over" {
   (left, right) = each((1, 1), (3, 2), (1, 50), (0, 7), (100, 100), (5000, 30), (9999, 9999))
   copy_cost = each(0, 30, 10_000)
   for workers in [1, 2, 3, 7, 12] {
@@ -186,21 +186,22 @@ test "smaller keys do no worse than the plain plan, and light keys add only thei
     <= (plain_peak(keys, 1000, 1000, workers, copy_cost) + light_peak) * 105
 }
 
-// What the joins below get with one limit for every key's tiles, as the first version planned them.
-const earlier_peaks: List<Int> = [
+// What the joins below get with one cap on every key's tiles, and no sharing out of leftovers.
+const peaks_with_one_cap: List<Int> = [
   1_314_439, 1_201_564, 732_600, 363_627, 260_911, 89_990, 746_224, 2_200_837, 692_604, 1_461,
   351_014, 249_859, 632_180, 79_872, 416_843, 297_382, 693_821, 9_881_712, 1_587_952, 343_965,
   478_214, 1_122_348, 1_187_090, 360_814, 351_413, 471_136, 106_006, 248_137, 160_468, 114_547,
   29_233, 170_437, 997_972, 949_236, 741_781, 642_421, 2_254_120, 47_974, 18_955, 890,
 ]
 
-test "keys of mixed sizes get no higher a peak than they used to" {
-  seed = each(0..earlier_peaks.size)
+test "keys of mixed sizes get no higher a peak than with one cap on every key's tiles" {
+  seed = each(0..peaks_with_one_cap.size)
   var rng = random.new(u64(seed)), counts = Counts.new()
   for number in 0..=rng.below(60) {
     for side in Side.all { counts.add(side, "k{number}", rng.below(12).pow(3)) }
   }
 
   workers = 2 + rng.below(40)
-  expect plan(counts, workers, rng.below(10).pow(3)).forecast.peak_load() <= earlier_peaks[seed]
+  expect plan(counts, workers, rng.below(10).pow(3)).forecast.peak_load()
+    <= peaks_with_one_cap[seed]
 }

@@ -50,7 +50,7 @@ test "if the spare room for tiles is more than the key, it's left whole" {
   expect plan(counts, 4, 2, record_limit: 1999, senders: 5000) fails :limit_too_low(2000)
 }
 
-test "the older refusals come first, then a negative limit, the senders, and a low limit" {
+test "the join's own faults are refused first, then a negative limit, senders, and a low limit" {
   counts = counts_of([("hot", 1000, 1000)])
   expect plan(counts, 0, 1, record_limit: -1) fails :no_workers
   expect plan(counts, 1_000_001, 1, record_limit: -1) fails :too_many_workers
@@ -125,7 +125,7 @@ test "the default threshold is lowered to make a flood heavy, and one that's giv
   expect 10_000_000 <= least <= 10_150_000
 }
 
-test "it's lowered for a key with 1/64 of an even share of the records, and no further" {
+test "the threshold is lowered for a key with 1/64 of an even share of records, and no further" {
   // There are 256,000 records for 4 workers, and "none" has none of them.
   counts = counts_of([
     ("hot", 20_000, 20_000),
@@ -194,7 +194,7 @@ test "a limit that's too low for the default threshold is planned with a thresho
   expect made == plan(counts, 1000, 1, heavy_threshold: 1, record_limit: limit)
 }
 
-test "if that's refused too, the least limit is the lower of the two" {
+test "the least limit is the lower of those for the default threshold and a threshold of 1" {
   (counts, limit) = (barely_light_counts(), each(128_999, 0))
   expect plan(counts, 1000, 1, record_limit: limit) fails :limit_too_low(129_000)
 }

@@ -34,7 +34,7 @@ test "several senders add spare room for each side of a tile that's dealt out" {
   expect plan(counts_of([("hot", left, right)]), workers, 2, senders: senders).need == need
 }
 
-test "a number of senders outside 1 to 1,000,000 is refused, after the older refusals" {
+test "senders outside 1 to 1,000,000 are refused, unless the workers or the load are at fault" {
   senders = each(0, -1, 1_000_001, Int.max_value())
   expect plan(Counts.new(), 4, 1, senders: senders) fails :senders_out_of_range
   expect plan(Counts.new(), 0, 1, senders: senders) fails :no_workers

@@ -32,7 +32,7 @@ fn expect_conflict(receiver: Receiver, sender: Int) {
   }
 }
 
-test "with only the new summary, a key that has lost its partner is reported once" {
+test "with only this join's summary, a key that has lost its partner is reported once" {
   var join = send_home(home_routing(), Tally { left: 1000 }), keys = 0, records = 0
   for worker, edit receiver in join.receivers {
     receiver.add_summary(join.summary)
@@ -66,7 +66,7 @@ test "an old summary that comes alone is accepted, and hides an unmatched key" {
   }
 }
 
-test "with last hour's summary too, every worker refuses the second, and then every report" {
+test "given an old summary and a new one, every worker refuses the second and then every report" {
   stale = send_home(home_routing(), Tally { left: 1000, right: 1 }).summary
   var join = send_home(home_routing(), Tally { left: 1000 })
   (first, second) = each((stale, join.summary), (join.summary, stale))

@@ -1,4 +1,5 @@
-// Compares the choice between the earlier routing and the fresh plan with a slow model.
+// Tries the rules on an earlier routing on generated joins, and compares the choice between it and
+// the fresh plan with a slow model. Worked examples go in earlier_routing_examples.tests.
 
 import json
 import skewjoin {
@@ -76,7 +77,7 @@ fn expected_plan(
   // Rule 2 of NOTES.md.
   if copies_light_key(earlier, counts, copy_cost, heavy_threshold) { return fresh }
 
-  // Rule 4.
+  // Rule 4 of NOTES.md.
   hashing = without_grids(earlier)
   hashed = measure(hashing, counts, copy_cost)
   if forecast.peak_load() > hashed.peak_load() and need_of(hashing, hashed, senders) <= room {
@@ -154,7 +155,7 @@ test "as the counts drift, the earlier routing is kept just when the model keeps
   expect_as_model(earlier, counts, copy_cost, given, senders)
 }
 
-test "so is the tightest of several routings for nearby counts, which may beat any fresh plan" (
+test "the tightest of several routings for nearby counts is kept just when the model keeps it" (
   rows: List<(KeyNumber, u8, u8)>,
   workers: Workers,
   copy_cost: u8,
@@ -175,7 +176,7 @@ test "so is the tightest of several routings for nearby counts, which may beat a
 
 type Offset = Int where 0 <= it <= 30
 
-test "so is an even routing whose cut keys are on either side of the default threshold" (
+test "a routing that cuts keys near the default threshold is kept just when the model keeps it" (
   offsets: List<Offset>,
   scale: u8,
   is_given: Bool,

@@ -1,4 +1,5 @@
-// An earlier routing is kept while it's nearly as good as the fresh plan, or no fresh plan fits.
+// Worked examples of the rules on an earlier routing, which is kept while it's nearly as good as
+// the fresh plan, or no fresh plan fits. Generated joins go in earlier_routing_model.tests.
 
 import json
 import skewjoin { Counts, Grid, PlanError, Routing, Side, Tally, plan }
@@ -37,7 +38,7 @@ test "a routing that's read from JSON is kept unchanged, with figures for the ne
   expect kept.heavy_threshold == 3957 and kept.peak_load_if_hashed == 1_012_750
 }
 
-test "it's only kept if its need, with the senders' spare room, is within the limit" {
+test "an earlier routing is only kept if its need, with the senders' spare room, fits the limit" {
   (senders, need, fresh_need) = each((1, 2125, 1250), (10, 2145, 1260))
   kept = plan(tall_counts(), 4, 2, none, 0, need, senders, square_routing())
   expect kept.kept_earlier_routing and kept.need == need
@@ -47,7 +48,7 @@ test "it's only kept if its need, with the senders' spare room, is within the li
   expect not made.kept_earlier_routing and made.need == fresh_need
 }
 
-test "a peak that's exactly 3% higher is kept, and no more" {
+test "an earlier routing's peak may be exactly 3% above the fresh plan's, and no more" {
   earlier = plan(counts_of([("a", 100, 0), ("b", 100, 0)]), 2, 0).routing
   (a, b, is_kept, peak) = each((103, 97, true, 103), (104, 96, false, 100))
   counts = counts_of([("a", a, 0), ("b", b, 0)])
@@ -85,7 +86,7 @@ test "other workers or another seed get the fresh plan" {
   expect not made.kept_earlier_routing
 }
 
-test "so does a routing with more workers than can be planned for" {
+test "an earlier routing with more workers than can be planned for gets the fresh plan" {
   earlier = json.decode<Routing>(`{"workers":1000000000000,"seed":0,"grids":[]}`)
   expect plan(square_counts(), 4, 2, earlier_routing: earlier) == plan(square_counts(), 4, 2)
 }
@@ -96,7 +97,7 @@ test "an earlier routing doesn't excuse a bad setting, or a limit that it doesn'
   expect plan(tall_counts(), 4, 2, none, 0, 1249, 1, earlier) fails :limit_too_low(1250)
 }
 
-test "it isn't kept if it would copy a key that's below the threshold" {
+test "an earlier routing isn't kept if it would copy a key that's below the threshold" {
   expect plan(
     square_counts(),
     4,
@@ -135,7 +136,7 @@ test "a key that a limit has made heavy may stay cut" {
 }
 
 // With two workers, "d" is hashed to worker 0, and "a" and "b" to worker 1.
-test "it isn't kept if it's busier than plain hashing, though it may be as busy" {
+test "an earlier routing may be as busy as plain hashing, and no busier" {
   earlier = routing_of(2, [("b", [[0]])])
   counts = counts_of([("a", 99, 0), ("b", 1, 0), ("d", 100, 0)])
   expect plan(counts, 2, 0).peak_load_if_hashed == 100
@@ -145,7 +146,7 @@ test "it isn't kept if it's busier than plain hashing, though it may be as busy"
   expect tied.kept_earlier_routing and tied.forecast.peak_load() == tied.peak_load_if_hashed
 }
 
-test "it may be busier than plain hashing if hashing doesn't fit the limit" {
+test "an earlier routing may be busier than plain hashing if hashing doesn't fit the limit" {
   earlier = routing_of(2, [("a", [[0], [1]]), ("d", [[0], [1]])])
   counts = counts_of([("a", 100, 100), ("d", 10_200, 0)])
   kept = plan(counts, 2, 0, record_limit: 10_199, earlier_routing: earlier)
@@ -156,7 +157,7 @@ test "it may be busier than plain hashing if hashing doesn't fit the limit" {
     == plan(counts, 2, 0, record_limit: 10_200)
 }
 
-test "it's only kept if its copies fit in an Int" {
+test "an earlier routing is only kept if its copies fit in an Int" {
   // "a" is light, and is hashed to worker 11, so no plan has a peak much below the routing's.
   (side, tiles, is_kept) = each<(Side, List<List<Int>>, Bool)>(
     (:left, [[0, 1, 2, 3]], true),
@@ -177,7 +178,7 @@ test "it's only kept if its copies fit in an Int" {
   }
 }
 
-test "it's only kept if its need fits in an Int" {
+test "an earlier routing is only kept if its need fits in an Int" {
   // Worker 1 is sent as many records as an Int can count. Only "a" is heavy.
   earlier = routing_of(2, [("a", [[0, 1]])])
   light = Int.max_value() / 100
@@ -210,7 +211,7 @@ test "if the limit is too low for any fresh plan, an earlier routing that fits i
   expect kept.heavy_threshold == 1 and kept.peak_load_if_hashed == 2_006_000
 }
 
-test "its need is then the least limit, and a limit that a fresh plan fits gets that plan" {
+test "a tight routing lowers the least limit to its need, but gives way to a better plan" {
   (counts, earlier) = (tight_counts(2970), tight_routing())
   expect plan(counts, 6, 1, record_limit: 1666, earlier_routing: earlier) fails :limit_too_low(1667)
 
@@ -218,7 +219,7 @@ test "its need is then the least limit, and a limit that a fresh plan fits gets 
   expect made == plan(counts, 6, 1, record_limit: 1833) and made.forecast.peak_load() == 503_666
 }
 
-test "it still has to have the workers and the seed, and cut no key that's light or missing" {
+test "a last resort has to have the workers and the seed, and cut no light or missing key" {
   (counts, earlier) = (tight_counts(2970), tight_routing())
   kept = plan(counts, 6, 1, 4000, 0, 1700, 1, earlier)
   expect kept.kept_earlier_routing and kept.heavy_threshold == 4000
@@ -243,7 +244,7 @@ test "a routing whose need or copies overflow leaves the least limit as it is" {
   expect plan(counts, 3, 0, none, 0, 0, 2, earlier) fails PlanError.limit_too_low(least)
 }
 
-test "it's kept if the default threshold creeps past a cut key, but not if a given one does" {
+test "a routing is kept if the default threshold creeps past a cut key, but not a given one" {
   earlier = plan(zipf_counts(), 64, 10, record_limit: 237_500).routing
   var counts = zipf_counts()
   counts.add(:left, "k1", 20_000)

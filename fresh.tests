@@ -25,7 +25,7 @@ test "the threshold is the highest that makes every key with many records heavy"
   counts = numbered_counts(rows)
   join = join_of(counts, workers, copy_cost, seed: 0)
   unlimited = plan_without_limit(join, none)
-  least = least_limit(() => try_threshold(join, none, 0)) else 0
+  least = least_limit(() => try_threshold(join, none, limit: 0)) else 0
 
   var expected = unlimited.heavy_threshold
   all_records = rows.sum(((_, left, right)) => Int(left) + right)
@@ -50,12 +50,13 @@ test "a threshold of 1 is used just for the limits that are too low for the defa
   for number in 0..light_keys { counts.add(:left, "light {number}") }
   join = join_of(counts, workers, copy_cost, seed)
 
-  least = least_limit(() => try_threshold(join, none, 0)) else return
+  least = least_limit(() => try_threshold(join, none, limit: 0)) else return
   expect plan_with_limit(join, none, least) == try_threshold(join, none, least)
 
-  fine_least = try least_limit(() => plan_with_limit(join, 1, 0))
-  expect least_limit(() => plan_with_limit(join, none, 0)) == min(least, fine_least)
+  fine_least = try least_limit(() => plan_with_limit(join, given_threshold: 1, limit: 0))
+  expect least_limit(() => plan_with_limit(join, none, limit: 0)) == min(least, fine_least)
   if fine_least < least {
-    expect plan_with_limit(join, none, least - 1) == plan_with_limit(join, 1, least - 1)
+    expect plan_with_limit(join, none, least - 1)
+      == plan_with_limit(join, given_threshold: 1, limit: least - 1)
   }
 }

@@ -3,6 +3,7 @@
 import ./counts { Count, Counts }
 import ./join { Plan }
 import ./refusals { PlanError }
+import ./skewjoin
 
 // With few keys, generated rows often share one.
 pub type KeyNumber = Int where 0 <= it <= 11
@@ -74,4 +75,26 @@ pub fn counts_that_fit(rows: [(Count, Count)], copy_cost: Count) -> Counts {
 pub fn least_limit(call: fn() -> Plan fails PlanError) -> Int? {
   _ = call() catch :limit_too_low(least) { return least }
   none
+}
+
+// Returns the least limit for a fresh plan, or none if even a limit of 0 is planned.
+pub fn least_limit_for(
+  counts: Counts,
+  workers: Int,
+  copy_cost: Int,
+  heavy_threshold: Int? = none,
+  seed: u64 = 0,
+  senders: Int = 1,
+) -> Int? {
+  least_limit(
+    () => skewjoin.plan(
+      counts,
+      workers,
+      copy_cost,
+      heavy_threshold,
+      seed,
+      record_limit: 0,
+      senders: senders,
+    )
+  )
 }

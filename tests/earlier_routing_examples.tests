@@ -2,8 +2,8 @@
 // the fresh plan, or no fresh plan fits. Generated joins go in earlier_routing_model.tests.
 
 import json
-import skewjoin { Counts, Grid, PlanError, Routing, Side, Tally, plan }
-import ../helpers { alike_counts, counts_of, least_limit, zipf_counts }
+import skewjoin { Counts, Grid, Plan, PlanError, Routing, Side, Tally, plan }
+import ../helpers { alike_counts, counts_of, least_limit_for, zipf_counts }
 
 fn square_counts() -> Counts { counts_of([("home", 1000, 1000)]) }
 fn tall_counts() -> Counts { counts_of([("home", 4000, 250)]) }
@@ -40,11 +40,12 @@ test "a routing that's read from JSON is kept unchanged, with figures for the ne
 
 test "an earlier routing is only kept if its need, with the senders' spare room, fits the limit" {
   (senders, need, fresh_need) = each((1, 2125, 1250), (10, 2145, 1260))
-  kept = plan(tall_counts(), 4, 2, none, 0, need, senders, square_routing())
+  (counts, earlier) = (tall_counts(), square_routing())
+  kept = plan(counts, 4, 2, record_limit: need, senders: senders, earlier_routing: earlier)
   expect kept.kept_earlier_routing and kept.need == need
 
-  made = plan(tall_counts(), 4, 2, none, 0, need - 1, senders, square_routing())
-  expect made == plan(tall_counts(), 4, 2, none, 0, need - 1, senders)
+  made = plan(counts, 4, 2, record_limit: need - 1, senders: senders, earlier_routing: earlier)
+  expect made == plan(counts, 4, 2, record_limit: need - 1, senders: senders)
   expect not made.kept_earlier_routing and made.need == fresh_need
 }
 
@@ -94,7 +95,13 @@ test "an earlier routing with more workers than can be planned for gets the fres
 test "an earlier routing doesn't excuse a bad setting, or a limit that it doesn't fit" {
   earlier = square_routing()
   expect plan(square_counts(), 0, 2, earlier_routing: earlier) fails :no_workers
-  expect plan(tall_counts(), 4, 2, none, 0, 1249, 1, earlier) fails :limit_too_low(1250)
+  expect plan(
+    tall_counts(),
+    4,
+    2,
+    record_limit: 1249,
+    earlier_routing: earlier,
+  ) fails :limit_too_low(1250)
 }
 
 test "an earlier routing isn't kept if it would copy a key that's below the threshold" {
@@ -102,12 +109,12 @@ test "an earlier routing isn't kept if it would copy a key that's below the thre
     square_counts(),
     4,
     2,
-    1_006_000,
+    heavy_threshold: 1_006_000,
     earlier_routing: square_routing(),
   ).kept_earlier_routing
 
-  expect plan(square_counts(), 4, 2, 1_006_001, earlier_routing: square_routing())
-    == plan(square_counts(), 4, 2, 1_006_001)
+  expect plan(square_counts(), 4, 2, heavy_threshold: 1_006_001, earlier_routing: square_routing())
+    == plan(square_counts(), 4, 2, heavy_threshold: 1_006_001)
 }
 
 test "a key that has gone quiet, or is no longer counted, may have one tile and no more" {
@@ -122,8 +129,8 @@ test "a key that has gone quiet, or is no longer counted, may have one tile and 
 }
 
 test "a key that isn't counted is never copied, even with a threshold of 0" {
-  expect plan(Counts.new(), 4, 2, 0, earlier_routing: square_routing())
-    == plan(Counts.new(), 4, 2, 0)
+  expect plan(Counts.new(), 4, 2, heavy_threshold: 0, earlier_routing: square_routing())
+    == plan(Counts.new(), 4, 2, heavy_threshold: 0)
 }
 
 test "a key that a limit has made heavy may stay cut" {
@@ -169,12 +176,13 @@ test "an earlier routing is only kept if its copies fit in an Int" {
   heavy = (1 << 61) + 1
   var counts = counts_of([("a", heavy - 1, 0)])
   counts.add(side, "hot", heavy)
-  made = plan(counts, 16, 0, heavy, earlier_routing: routing_of(16, [("hot", tiles)]))
+  made =
+    plan(counts, 16, 0, heavy_threshold: heavy, earlier_routing: routing_of(16, [("hot", tiles)]))
   expect made.kept_earlier_routing == is_kept
   expect if is_kept {
     made.forecast.copies.on(side) == 3 * heavy
   } else {
-    made == plan(counts, 16, 0, heavy)
+    made == plan(counts, 16, 0, heavy_threshold: heavy)
   }
 }
 
@@ -189,9 +197,10 @@ test "an earlier routing is only kept if its need fits in an Int" {
     number += 1
   }
 
-  expect plan(counts, 2, 0, heavy, earlier_routing: earlier).need == Int.max_value()
-  expect plan(counts, 2, 0, heavy, senders: 2, earlier_routing: earlier)
-    == plan(counts, 2, 0, heavy, senders: 2)
+  expect plan(counts, 2, 0, heavy_threshold: heavy, earlier_routing: earlier).need
+    == Int.max_value()
+  expect plan(counts, 2, 0, heavy_threshold: heavy, senders: 2, earlier_routing: earlier)
+    == plan(counts, 2, 0, heavy_threshold: heavy, senders: 2)
 }
 
 fn tight_counts(first: Int) -> Counts {
@@ -219,29 +228,42 @@ test "a tight routing lowers the least limit to its need, but gives way to a bet
   expect made == plan(counts, 6, 1, record_limit: 1833) and made.forecast.peak_load() == 503_666
 }
 
+// No fresh plan fits this limit.
+fn plan_as_last_resort(earlier: Routing, heavy_threshold: Int? = none, seed: u64 = 0) -> Plan {
+  counts = tight_counts(2970)
+  plan(counts, 6, 1, heavy_threshold, seed, record_limit: 1700, earlier_routing: earlier)
+}
+
 test "a last resort has to have the workers and the seed, and cut no light or missing key" {
-  (counts, earlier) = (tight_counts(2970), tight_routing())
-  kept = plan(counts, 6, 1, 4000, 0, 1700, 1, earlier)
+  earlier = tight_routing()
+  kept = plan_as_last_resort(earlier, heavy_threshold: 4000)
   expect kept.kept_earlier_routing and kept.heavy_threshold == 4000
 
-  expect plan(counts, 6, 1, 4001, 0, 1700, 1, earlier) fails :limit_too_low(2000)
-  expect plan(counts, 6, 1, none, 1, 1700, 1, earlier) fails :limit_too_low(1833)
+  expect plan_as_last_resort(earlier, heavy_threshold: 4001) fails :limit_too_low(2000)
+  expect plan_as_last_resort(earlier, seed: 1) fails :limit_too_low(1833)
 
   wider = try Routing.of(7, 0, earlier.grids)
-  expect plan(counts, 6, 1, none, 0, 1700, 1, wider) fails :limit_too_low(1833)
+  expect plan_as_last_resort(wider) fails :limit_too_low(1833)
 
   var grids = copy earlier.grids
   grids["gone"] = try Grid.of([[0, 1]])
   cuts_missing_key = try Routing.of(6, 0, grids)
-  expect plan(counts, 6, 1, none, 0, 1700, 1, cuts_missing_key) fails :limit_too_low(1833)
+  expect plan_as_last_resort(cuts_missing_key) fails :limit_too_low(1833)
 }
 
 test "a routing whose need or copies overflow leaves the least limit as it is" {
   counts = counts_of([("hot", Int.max_value() - 1, 0)])
-  least = try least_limit(() => plan(counts, 3, 0, none, 0, 0, 2))
+  least = try least_limit_for(counts, 3, 0, senders: 2)
 
   earlier = routing_of(3, [("hot", each<List<List<Int>>>([[0, 1]], [[0, 1, 2]]))])
-  expect plan(counts, 3, 0, none, 0, 0, 2, earlier) fails PlanError.limit_too_low(least)
+  expect plan(
+    counts,
+    3,
+    0,
+    record_limit: 0,
+    senders: 2,
+    earlier_routing: earlier,
+  ) fails PlanError.limit_too_low(least)
 }
 
 test "a routing is kept if the default threshold creeps past a cut key, but not a given one" {
@@ -255,8 +277,9 @@ test "a routing is kept if the default threshold creeps past a cut key, but not 
   expect kept.forecast.peak_load() == 2_641_798_516
   expect kept.need == 237_498 and kept.heavy_threshold == 357_227
 
-  made = plan(counts, 64, 10, 357_809, record_limit: 250_000, earlier_routing: earlier)
-  expect made == plan(counts, 64, 10, 357_809, record_limit: 250_000)
+  made =
+    plan(counts, 64, 10, heavy_threshold: 357_809, record_limit: 250_000, earlier_routing: earlier)
+  expect made == plan(counts, 64, 10, heavy_threshold: 357_809, record_limit: 250_000)
   expect made.forecast.peak_load() == 2_619_482_244
 }
 

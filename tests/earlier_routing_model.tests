@@ -5,7 +5,9 @@ import json
 import skewjoin {
   Assignment, Count, Counts, Forecast, Grid, Plan, PlanError, Routing, Side, Tally, plan,
 }
-import ../helpers { FewSenders, KeyNumber, Workers, counts_that_fit, least_limit, numbered_counts }
+import ../helpers {
+  FewSenders, KeyNumber, Workers, counts_that_fit, least_limit_for, numbered_counts,
+}
 import ../models { load_of, need_of }
 
 // Routes each counted record, and adds up what the workers get.
@@ -112,7 +114,7 @@ fn last_resort(
 // Tries no limit, and those on each side of the fresh least limit and of the routing's need.
 fn expect_as_model(earlier: Routing, counts: Counts, copy_cost: Int, given: Int?, senders: Int) {
   (workers, seed) = (earlier.workers, earlier.seed)
-  least = least_limit(() => plan(counts, workers, copy_cost, given, seed, 0, senders)) else 0
+  least = least_limit_for(counts, workers, copy_cost, given, seed, senders: senders) else 0
   need = need_of(earlier, measure(earlier, counts, copy_cost), senders)
 
   limits: List<Int?> = [none, least, max(least - 1, 0), need, max(need - 1, 0)]
@@ -166,8 +168,8 @@ test "the tightest of several routings for nearby counts is kept just when the m
   counts = numbered_counts(rows.first_items(4))
   routings = List.filled_by(8, extra => {
     before = numbered_counts(rows.first_items(4) + [(rows.first()?.0 else 0, u8(extra), 1)])
-    least = least_limit(() => plan(before, workers, extra, none, seed, 0, senders))
-    plan(before, workers, extra, none, seed, least, senders).routing
+    least = least_limit_for(before, workers, extra, seed: seed, senders: senders)
+    plan(before, workers, extra, seed: seed, record_limit: least, senders: senders).routing
   })
 
   tightest = try routings.min_by(routing => need_of(routing, measure(routing, counts, 0), senders))
@@ -204,15 +206,23 @@ test "any plan's routing is kept if nothing has changed, and is safe to give for
   senders: FewSenders,
 ) {
   counts = counts_that_fit(rows, copy_cost)
-  least = least_limit(() => plan(counts, workers, copy_cost, threshold, 0, 0, senders))
+  least = least_limit_for(counts, workers, copy_cost, threshold, senders: senders)
   for limit in [none, least] {
-    first = plan(counts, workers, copy_cost, threshold, 0, limit, senders)
-    expect plan(counts, workers, copy_cost, threshold, 0, limit, senders, first.routing)
-      == Plan { ..first, kept_earlier_routing: true }
+    first = plan(counts, workers, copy_cost, threshold, record_limit: limit, senders: senders)
+    expect plan(
+      counts,
+      workers,
+      copy_cost,
+      threshold,
+      record_limit: limit,
+      senders: senders,
+      earlier_routing: first.routing,
+    ) == Plan { ..first, kept_earlier_routing: true }
 
     later = counts_that_fit(later_rows, copy_cost)
-    fresh = plan(later, workers, copy_cost, threshold, 0, none, senders)
-    made = plan(later, workers, copy_cost, threshold, 0, none, senders, first.routing)
+    fresh = plan(later, workers, copy_cost, threshold, senders: senders)
+    made =
+      plan(later, workers, copy_cost, threshold, senders: senders, earlier_routing: first.routing)
     expect if made.kept_earlier_routing { made.routing == first.routing } else { made == fresh }
     expect i128(made.forecast.peak_load()) * 100 <= i128(fresh.forecast.peak_load()) * 103
   }

@@ -6,7 +6,7 @@ import skewjoin {
   Assignment, Counts, Receiver, Router, Routing, SendersUnfinished, Side, Tally, UnknownSender,
   plan,
 }
-import ../helpers { FewSenders, KeyNumber, Workers, counts_of, least_limit, numbered_counts }
+import ../helpers { FewSenders, KeyNumber, Workers, counts_of, least_limit_for, numbered_counts }
 import ./dealing { Record, deal, records_with, tally }
 
 type Few = Int where 0 <= it <= 5
@@ -83,7 +83,12 @@ test "with exact counts and one sender, the forecast is what happens" (
   threshold: u8?,
 ) {
   records = records_of(rows)
-  made = plan(exact_counts(records), workers, copy_cost, threshold.map(given => Int(given)))
+  made = plan(
+    exact_counts(records),
+    workers,
+    copy_cost,
+    heavy_threshold: threshold.map(given => Int(given)),
+  )
   inboxes = deal(made.routing, [records]).inboxes
   expect made.forecast.workers == inboxes.map(inbox => assignment_of(inbox, copy_cost))
 
@@ -313,7 +318,7 @@ test "under the least limit or one just above, the whole join is right and keeps
 ) {
   records = records_of(rows)
   counts = exact_counts(records)
-  least = least_limit(() => plan(counts, workers, copy_cost, record_limit: 0, senders: senders))
+  least = least_limit_for(counts, workers, copy_cost, senders: senders)
   limit = (least else 0) + extra
   made = plan(counts, workers, copy_cost, record_limit: limit, senders: senders)
 

@@ -126,7 +126,14 @@ test "a limit from 5% above the plain plan's need is planned, within 5% of its p
   (peak, need) = plain_peak_and_need(keys, left, right, workers, copy_cost)
   for percent in [105, 105 + Int(extra_percent)] {
     limit = (need * percent).ceil_div(100)
-    made = plan(alike_counts(keys, left, right), workers, copy_cost, 0, seed, limit)
+    made = plan(
+      alike_counts(keys, left, right),
+      workers,
+      copy_cost,
+      heavy_threshold: 0,
+      seed: seed,
+      record_limit: limit,
+    )
     expect made.need <= limit and made.forecast.peak_load() * 100 <= peak * 105
   }
 }
@@ -156,7 +163,14 @@ test "the fresh peak for alike keys leaves room for any earlier routing that's k
 ) {
   (peak, need) = plain_peak_and_need(keys, left, right, workers, copy_cost)
   limit = extra_percent.map(extra => (need * (105 + Int(extra))).ceil_div(100))
-  fresh = plan(alike_counts(keys, left, right), workers, copy_cost, 0, seed, limit)
+  fresh = plan(
+    alike_counts(keys, left, right),
+    workers,
+    copy_cost,
+    heavy_threshold: 0,
+    seed: seed,
+    record_limit: limit,
+  )
   expect fresh.forecast.peak_load() * 103 <= peak * 105
 }
 
@@ -181,7 +195,13 @@ test "smaller keys do no worse than the plain plan, and light keys add only thei
     }
   }
 
-  made = plan(counts, workers, copy_cost, load_of(Tally { left: 100, right: 100 }, copy_cost), seed)
+  made = plan(
+    counts,
+    workers,
+    copy_cost,
+    heavy_threshold: load_of(Tally { left: 100, right: 100 }, copy_cost),
+    seed: seed,
+  )
   expect made.forecast.peak_load() * 100
     <= (plain_peak(keys, 1000, 1000, workers, copy_cost) + light_peak) * 105
 }

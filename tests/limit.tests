@@ -3,7 +3,7 @@
 import skewjoin { Count, Counts, PlanError, plan }
 import ../helpers {
   AnySenders, KeyNumber, ManySenders, Workers, alike_counts, counts_of, counts_that_fit,
-  least_limit, numbered_counts, zipf_counts,
+  least_limit, least_limit_for, numbered_counts, zipf_counts,
 }
 
 fn flooded_counts() -> Counts {
@@ -86,8 +86,9 @@ test "every limit from the least up is kept, and every lower one is refused" (
   counts = numbered_counts(rows)
   given = threshold.map(load => Int(load))
   unlimited = plan(counts, workers, copy_cost, given, seed, senders: senders)
-  hashed = plan(counts, workers, copy_cost, Int.max_value(), seed, senders: senders)
-  least = least_limit(() => plan(counts, workers, copy_cost, given, seed, 0, senders)) else 0
+  hashed =
+    plan(counts, workers, copy_cost, heavy_threshold: Int.max_value(), seed: seed, senders: senders)
+  least = least_limit_for(counts, workers, copy_cost, given, seed, senders: senders) else 0
   expect least <= unlimited.need and least <= hashed.need
 
   for limit in [least - 1, least * percent / 101] {
@@ -121,7 +122,8 @@ test "the default threshold is lowered to make a flood heavy, and one that's giv
   expect made.need <= 250_000 and made.heavy_threshold == 20_000_000
   expect made.forecast.peak_load() <= 5_250_000_000
 
-  least = try least_limit(() => plan(counts, 200, 1, 78_126_875, record_limit: 250_000))
+  least =
+    try least_limit(() => plan(counts, 200, 1, heavy_threshold: 78_126_875, record_limit: 250_000))
   expect 10_000_000 <= least <= 10_150_000
 }
 
@@ -151,8 +153,15 @@ test "the largest joins that fit in an Int are planned with their least limit" {
 
   counts = counts_of([("hot", left, right), ("cold", 1, 1), ("none", 0, 0)])
   (workers, senders) = (each(1, 2, 50), each(1, 1_000_000))
-  least = try least_limit(() => plan(counts, workers, copy_cost, 0, 0, 0, senders))
-  expect plan(counts, workers, copy_cost, 0, 0, least, senders).need <= least
+  least = try least_limit_for(counts, workers, copy_cost, heavy_threshold: 0, senders: senders)
+  expect plan(
+    counts,
+    workers,
+    copy_cost,
+    heavy_threshold: 0,
+    record_limit: least,
+    senders: senders,
+  ).need <= least
 }
 
 test "any join whose load fits in an Int is planned with its least limit" (
@@ -163,8 +172,8 @@ test "any join whose load fits in an Int is planned with its least limit" (
   senders: AnySenders,
 ) {
   counts = counts_that_fit(rows, copy_cost)
-  least = least_limit(() => plan(counts, workers, copy_cost, threshold, 0, 0, senders)) else 0
-  made = plan(counts, workers, copy_cost, threshold, 0, least, senders)
+  least = least_limit_for(counts, workers, copy_cost, threshold, senders: senders) else 0
+  made = plan(counts, workers, copy_cost, threshold, record_limit: least, senders: senders)
   expect made.need <= least
   for key, grid in made.routing.grids {
     records = counts.of(key)
@@ -177,8 +186,8 @@ test "the order of counting doesn't change the least limit or its plan" (
   workers: Workers,
 ) {
   (forward, backward) = (numbered_counts(rows), numbered_counts(rows.reversed()))
-  least = least_limit(() => plan(forward, workers, 1, record_limit: 0))
-  expect least == least_limit(() => plan(backward, workers, 1, record_limit: 0))
+  least = least_limit_for(forward, workers, 1)
+  expect least == least_limit_for(backward, workers, 1)
   expect plan(forward, workers, 1, record_limit: least)
     == plan(backward, workers, 1, record_limit: least)
 }
@@ -207,7 +216,13 @@ test "the default threshold stays if the limit is enough for it" {
 
 test "a threshold that's given stands, even if the limit is then refused" {
   counts = barely_light_counts()
-  expect plan(counts, 1000, 1, 1_004_016, record_limit: 150_000) fails :limit_too_low(178_000)
+  expect plan(
+    counts,
+    1000,
+    1,
+    heavy_threshold: 1_004_016,
+    record_limit: 150_000,
+  ) fails :limit_too_low(178_000)
 }
 
 test "however many light keys there are, no limit is refused that a threshold of 1 would meet" (
@@ -225,11 +240,19 @@ test "however many light keys there are, no limit is refused that a threshold of
     counts.add(:right, "k{number}", right)
   }
 
-  least = least_limit(() => plan(counts, workers, copy_cost, none, seed, 0, senders)) else 0
-  fine_least = least_limit(() => plan(counts, workers, copy_cost, 1, seed, 0, senders)) else 0
+  least = least_limit_for(counts, workers, copy_cost, seed: seed, senders: senders) else 0
+  fine_least = least_limit_for(
+    counts,
+    workers,
+    copy_cost,
+    heavy_threshold: 1,
+    seed: seed,
+    senders: senders,
+  ) else 0
   expect least <= fine_least
   for limit in [least, fine_least] {
-    expect plan(counts, workers, copy_cost, none, seed, limit, senders).need <= limit
+    expect plan(counts, workers, copy_cost, seed: seed, record_limit: limit, senders: senders).need
+      <= limit
   }
 }
 

@@ -2,7 +2,7 @@
 
 import random
 import skewjoin { Counts, Tally, plan }
-import ../helpers { least_limit }
+import ../helpers { least_limit_for }
 import ../models { Used, every_outcome }
 
 test "on nine small joins in ten, the least limit and the peak are within 5% of the best possible" {
@@ -23,11 +23,12 @@ test "on nine small joins in ten, the least limit and the peak are within 5% of 
 
     copy_cost = rng.below(4).pow(2)
     outcomes = every_outcome(keys, List.filled(workers, Used {}), copy_cost)
-    least = try least_limit(() => plan(counts, workers, copy_cost, 0, record_limit: 0))
+    least = try least_limit_for(counts, workers, copy_cost, heavy_threshold: 0)
     best_need = try outcomes.map(outcome => outcome.records).min()
 
-    limit = (least + plan(counts, workers, copy_cost, 0).need) / 2
-    peak = plan(counts, workers, copy_cost, 0, record_limit: limit).forecast.peak_load()
+    limit = (least + plan(counts, workers, copy_cost, heavy_threshold: 0).need) / 2
+    peak =
+      plan(counts, workers, copy_cost, heavy_threshold: 0, record_limit: limit).forecast.peak_load()
     fitting = outcomes.filter(outcome => outcome.records <= limit)
     best_peak = try fitting.map(outcome => outcome.load).min()
 

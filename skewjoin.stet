@@ -77,7 +77,7 @@ pub fn plan(
   spec is_bad_limit = (record_limit else 0) < 0
   spec is_bad_senders = senders < 1 or senders > 1_000_000
 
-  // proved.stet says when a limit is too low.
+  // laws/comparisons.stet says when a limit is too low.
   claim (fails and not (fails :limit_too_low(_))) == (is_bad_join or is_bad_limit or is_bad_senders)
   claim if record_limit is none { never (fails :limit_too_low(_)) }
   claim (fails :negative_limit) == (not is_bad_join and is_bad_limit)
@@ -89,8 +89,8 @@ pub fn plan(
 
   claim if succeeds and heavy_threshold is some(given) { result.heavy_threshold == given }
 
-  // The default is the least load, above 0, that's 1/64 of an even share or more. proved.stet says
-  // what a limit or a kept routing does to it.
+  // The default is the least load, above 0, that's 1/64 of an even share or more.
+  // laws/comparisons.stet says what a limit or a kept routing does to it.
   claim if succeeds
       and heavy_threshold is none
       and record_limit is none
@@ -109,7 +109,7 @@ pub fn plan(
     }
   }
 
-  // proved.stet goes on to show that these numbers are what real workers get.
+  // laws/deliveries.stet goes on to show that these numbers are what real workers get.
   claim if succeeds { result.forecast.is_right(result.routing, keys, copy_cost) }
   claim if succeeds {
     peak = result.peak_load_if_hashed
@@ -131,7 +131,7 @@ pub fn plan(
 
   claim if succeeds and hashing_fits { result.forecast.peak_load() <= result.peak_load_if_hashed }
 
-  // proved.stet says when it's kept, and how the result compares with the fresh plan.
+  // laws/comparisons.stet says when it's kept, and how the result compares with the fresh plan.
   claim if succeeds and result.kept_earlier_routing {
     earlier_routing is some(earlier) and identical(result.routing, earlier)
   }
